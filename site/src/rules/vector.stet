@@ -1,0 +1,19 @@
+// A position or a movement in meters. x runs from the home bank to the village, and y downstream.
+pub data Vector { x: F64 = 0.0, y: F64 = 0.0 }
+pub Vector is vector
+
+// A vector of length 1. An angle of 0 points at the village, and a quarter turn points downstream.
+pub fn Vector.toward(angle: F64) -> Vector { Vector { x: angle.cos(), y: angle.sin() } }
+
+pub fn Vector.length(self) -> F64 { (@x * @x + @y * @y).sqrt() }
+pub fn Vector.angle(self) -> F64 { @y.atan2(@x) }
+
+pub fn Vector.distance_to_line(self, from: Vector, to: Vector) -> F64 {
+  line = to - from
+  offset = self - from
+  along = (offset.x * line.x + offset.y * line.y) / (line.x * line.x + line.y * line.y)
+  (offset - line * along.clamp(0.0, 1.0)).length()
+}
+
+expect Vector { x: 2.0, y: 3.0 }.distance_to_line(Vector {}, Vector { x: 4.0 }) == 3.0
+expect Vector { x: 7.0, y: 4.0 }.distance_to_line(Vector {}, Vector { x: 4.0 }) == 5.0
