@@ -1,0 +1,38 @@
+// The ballot boxes on her back.
+import ./depth { Depth, is_too_deep, wading_limit }
+
+pub const box_count = 6
+
+// Each box hangs this many decimeters above the one before it.
+const stagger = 2
+
+pub type BoxNumber = Int where 1 <= it <= box_count
+pub type Condition = dry | wet
+pub data BallotBox { number: BoxNumber, condition: Condition }
+
+// How high the bottom of a box is above her feet.
+pub fn height_of(number: BoxNumber) -> Depth { wading_limit + stagger * (number - 1) }
+
+// The state of every box, given the deepest water that she has been in.
+pub fn inspect(deepest: Depth) -> List<BallotBox> {
+  claim result.size == box_count
+  claim every i in 0..box_count { result[i].number == i + 1 }
+  claim every box in result { (box.condition == :wet) == (deepest > height_of(box.number)) }
+
+  // Water that she'd agree to step into harms no box, and she's right to fear the rest.
+  claim (every box in result { box.condition == :dry }) == not is_too_deep(deepest)
+
+  List.filled_by(box_count, index => {
+    number = index + 1
+    BallotBox { number, condition: if deepest > height_of(number) { :wet } else { :dry } }
+  })
+}
+
+pub fn wet_numbers(boxes: [BallotBox]) -> List<Int> {
+  boxes.filter(box => box.condition == :wet).map(box => Int(box.number))
+}
+
+expect wet_numbers(inspect(18)) == []
+expect wet_numbers(inspect(19)) == [1] and wet_numbers(inspect(20)) == [1]
+expect wet_numbers(inspect(23)) == [1, 2, 3]
+expect wet_numbers(inspect(29)) == [1, 2, 3, 4, 5, 6]

@@ -1,0 +1,106 @@
+// The elephant in the river. The bed is private to this file, so all that the rest of the page
+// learns of it comes through her feet and her trunk.
+import ./depth { Depth, Level, Rise, depth_over, is_too_deep, wading_limit }
+import ./grid { Square, square_at }
+import ./riverbed { Bed }
+import ./vector { Vector }
+
+// The level of the bed in each square that she has felt.
+pub type Soundings = Map<Square, Level>
+
+pub type Wader {
+  bed: Bed,
+  pub readonly rise: Rise,
+  pub readonly position: Vector,
+  pub readonly square: Square,
+  pub readonly soundings: Soundings,
+  // The deepest water that she has been in, which decides which boxes are wet.
+  pub readonly deepest: Depth,
+}
+  claim @square == square_at(@position)
+  // Every depth on the map is true of the bed.
+  claim every square, level in @soundings { level == @bed.level(square) }
+  // No ducking goes unnoticed.
+  claim @deepest >= depth_over(@bed.level(@square), @rise)
+
+pub fn Wader.new(take bed: Bed, position: Vector) -> Wader {
+  claim identical(result.bed, bed) and result.rise == 0 and result.soundings.is_empty()
+  claim result.deepest == result.depth()
+
+  square = square_at(position)
+  deepest = depth_over(bed.level(square), 0)
+  Wader { bed, rise: 0, position, square, soundings: Map(), deepest }
+}
+
+// The depth of the water that she's standing in.
+pub fn Wader.depth(self) -> Depth { depth_over(@bed.level(@square), @rise) }
+
+// How deep the map says that a square is in today's river.
+pub fn Wader.charted_depth(self, square: Square) -> Depth? {
+  claim (result is none) == not @soundings.has(square)
+  claim if result is some(depth) { depth == depth_over(@bed.level(square), @rise) }
+
+  depth_over(try @soundings.get(square), @rise)
+}
+
+// She feels the bed at a point, and its square goes on the map.
+pub fn Wader.feel(edit self, point: Vector) {
+  claim identical(self, Wader { ..old self, soundings: @soundings })
+  claim adds_just(old @soundings, @soundings, square_at(point))
+
+  square = square_at(point)
+  @soundings[square] = @bed.level(square)
+}
+
+// She takes a step of her own, and returns false if she refuses it. If she's already out of her
+// depth, she can still make for the edge of the square that she's in.
+pub fn Wader.step(edit self, to: Vector) -> Bool {
+  spec target = square_at(to)
+  spec is_known_deep = (old self).charted_depth(target) is some(felt) and felt > wading_limit
+  claim result == (target == old @square or not is_known_deep)
+  claim if result { has_moved(old self, self, to) } else { identical(self, old self) }
+
+  // A step onto ground that's on the map never wets another box.
+  claim if (old @soundings).has(target) { @deepest == old @deepest or not is_too_deep(@deepest) }
+
+  square = square_at(to)
+  if square != @square and @charted_depth(square) is some(depth) and is_too_deep(depth) {
+    return false
+  }
+
+  @carry(to)
+  true
+}
+
+// She ends up at a point, whether she likes it or not, and her feet feel the bed there.
+pub fn Wader.carry(edit self, to: Vector) {
+  claim has_moved(old self, self, to)
+
+  @position = to
+  @square = square_at(to)
+  @soundings[@square] = @bed.level(@square)
+  @deepest = max(@deepest, depth_over(@bed.level(@square), @rise))
+}
+
+// The river rises over the same bed, and she keeps her map.
+pub fn Wader.raise_river(edit self, rise: Rise) {
+  claim identical(self, Wader { ..old self, rise, deepest: @deepest })
+  claim @deepest == max(old @deepest, @depth())
+
+  @rise = rise
+  @deepest = max(@deepest, depth_over(@bed.level(@square), rise))
+}
+
+spec fn adds_just(before: Soundings, after: Soundings, felt: Square) -> Bool {
+  every square: Square { after.has(square) == (before.has(square) or square == felt) }
+}
+
+spec fn has_moved(before: Wader, after: Wader, to: Vector) -> Bool {
+  identical(after.position, to)
+    and identical(after.bed, before.bed)
+    and after.rise == before.rise
+    and adds_just(before.soundings, after.soundings, square_at(to))
+    and after.deepest == max(before.deepest, after.depth())
+}
+
+pub spec fn Wader.has_same_bed(self, other: Wader) -> Bool { identical(@bed, other.bed) }
