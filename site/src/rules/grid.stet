@@ -12,6 +12,10 @@ pub type Column = Int where 0 <= it < max_columns
 pub type Row = Int where 0 <= it < row_count
 pub data Square { column: Column, row: Row }
 
+pub fn is_on_grid(point: Vector) -> Bool {
+  0.0 <= point.x < square_meters * F64(max_columns) and 0.0 <= point.y < reach_meters
+}
+
 // A point that's off the grid belongs to the nearest square.
 pub fn square_at(point: Vector) -> Square {
   Square {

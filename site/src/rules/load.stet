@@ -13,11 +13,16 @@ pub data BallotBox { number: BoxNumber, condition: Condition }
 // How high the bottom of a box is above her feet.
 pub fn height_of(number: BoxNumber) -> Depth { wading_limit + stagger * (number - 1) }
 
+// Each box is listed once, in order, and is wet just if the water came above its bottom.
+pub spec fn is_report_of(boxes: [BallotBox], deepest: Depth) -> Bool {
+  boxes.size == box_count
+    and (every i in 0..box_count { boxes[i].number == i + 1 })
+    and every box in boxes { (box.condition == :wet) == (deepest > height_of(box.number)) }
+}
+
 // The state of every box, given the deepest water that she has been in.
 pub fn inspect(deepest: Depth) -> List<BallotBox> {
-  claim result.size == box_count
-  claim every i in 0..box_count { result[i].number == i + 1 }
-  claim every box in result { (box.condition == :wet) == (deepest > height_of(box.number)) }
+  claim is_report_of(result, deepest)
 
   // Water that she'd agree to step into harms no box, and she's right to fear the rest.
   claim (every box in result { box.condition == :dry }) == not is_too_deep(deepest)
@@ -31,6 +36,8 @@ pub fn inspect(deepest: Depth) -> List<BallotBox> {
 pub fn wet_numbers(boxes: [BallotBox]) -> List<Int> {
   boxes.filter(box => box.condition == :wet).map(box => Int(box.number))
 }
+
+pub fn wet_count(deepest: Depth) -> Int { wet_numbers(inspect(deepest)).size }
 
 expect wet_numbers(inspect(18)) == []
 expect wet_numbers(inspect(19)) == [1] and wet_numbers(inspect(20)) == [1]

@@ -56,8 +56,7 @@ pub fn Wader.feel(edit self, point: Vector) {
 // depth, she can still make for the edge of the square that she's in.
 pub fn Wader.step(edit self, to: Vector) -> Bool {
   spec target = square_at(to)
-  spec is_known_deep = (old self).charted_depth(target) is some(felt) and felt > wading_limit
-  claim result == (target == old @square or not is_known_deep)
+  claim result == (target == old @square or not (old self).knows_too_deep(target))
   claim if result { has_moved(old self, self, to) } else { identical(self, old self) }
 
   // A step onto ground that's on the map never wets another box.
@@ -91,7 +90,11 @@ pub fn Wader.raise_river(edit self, rise: Rise) {
   @deepest = max(@deepest, depth_over(@bed.level(@square), rise))
 }
 
-spec fn adds_just(before: Soundings, after: Soundings, felt: Square) -> Bool {
+pub spec fn Wader.knows_too_deep(self, square: Square) -> Bool {
+  @soundings.has(square) and @bed.level(square) + @rise > wading_limit
+}
+
+pub spec fn adds_just(before: Soundings, after: Soundings, felt: Square) -> Bool {
   every square: Square { after.has(square) == (before.has(square) or square == felt) }
 }
 
