@@ -1,3 +1,5 @@
+import math { pi, tau }
+
 // A position or a movement in meters. x runs from the home bank to the village, and y downstream.
 pub data Vector { x: F64 = 0.0, y: F64 = 0.0 }
 pub Vector is vector
@@ -15,5 +17,9 @@ pub fn Vector.distance_to_line(self, from: Vector, to: Vector) -> F64 {
   (offset - line * along.clamp(0.0, 1.0)).length()
 }
 
+// The shorter turn from one heading to another, which is positive to the right.
+pub fn turn_between(from: F64, to: F64) -> F64 { (to - from + pi).floor_mod(tau) - pi }
+
+expect turn_between(0.1, tau - 0.1).is_near(-0.2, 0.001)
 expect Vector { x: 2.0, y: 3.0 }.distance_to_line(Vector {}, Vector { x: 4.0 }) == 3.0
 expect Vector { x: 7.0, y: 4.0 }.distance_to_line(Vector {}, Vector { x: 4.0 }) == 5.0
