@@ -1,0 +1,16 @@
+// The main picture, seen from above.
+import browser
+import ../rules/journey { Journey }
+import ../rules/surface { flooded_meters }
+import ./brush { Pen }
+import ./camera { Camera }
+import ./land
+import ./water
+
+pub fn draw(pen: Pen, journey: Journey, camera: Camera, time: F64) {
+  pen.scale(camera.scale, camera.scale)
+  pen.translate(-camera.top_left().x, -camera.top_left().y)
+  land.draw_ground(pen, journey.surface, camera)
+  water.draw(pen, journey.surface, flooded_meters(journey.wader.rise), camera, time)
+  land.draw_trees(pen, journey.surface, camera, time)
+}
