@@ -27,13 +27,7 @@ pub fn ring(pen: Pen, center: Vector, radius: F64, width: F64, color: Str) {
 pub fn slab(pen: Pen, center: Vector, width: F64, height: F64, color: Str, corner: F64 = 0.0) {
   pen.fill_style = color
   pen.begin_path()
-  (left, right) = (center.x - width / 2.0, center.x + width / 2.0)
-  (top, bottom) = (center.y - height / 2.0, center.y + height / 2.0)
-  pen.move_to(center.x, top)
-  pen.arc_to(right, top, right, bottom, corner)
-  pen.arc_to(right, bottom, left, bottom, corner)
-  pen.arc_to(left, bottom, left, top, corner)
-  pen.arc_to(left, top, right, top, corner)
+  pen.round_rect(center.x - width / 2.0, center.y - height / 2.0, width, height, corner)
   pen.fill()
 }
 

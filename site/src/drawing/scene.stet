@@ -4,13 +4,18 @@ import ../rules/journey { Journey }
 import ../rules/surface { flooded_meters }
 import ./brush { Pen }
 import ./camera { Camera }
+import ./effects { Effects }
+import ./elephant
 import ./land
+import ./soundings
 import ./water
 
-pub fn draw(pen: Pen, journey: Journey, camera: Camera, time: F64) {
+pub fn draw(pen: Pen, journey: Journey, effects: Effects, camera: Camera, time: F64) {
   pen.scale(camera.scale, camera.scale)
   pen.translate(-camera.top_left().x, -camera.top_left().y)
   land.draw_ground(pen, journey.surface, camera)
   water.draw(pen, journey.surface, flooded_meters(journey.wader.rise), camera, time)
+  soundings.draw(pen, journey.wader, effects, camera)
+  elephant.draw(pen, journey, effects, time)
   land.draw_trees(pen, journey.surface, camera, time)
 }

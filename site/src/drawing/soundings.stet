@@ -1,0 +1,59 @@
+// The depths that she has felt, written on the water.
+import browser
+import ../rules/depth { Depth, in_meters, is_too_deep }
+import ../rules/footing
+import ../rules/grid { Square, square_meters }
+import ../rules/wader { Wader }
+import ./brush { Pen }
+import ./camera { Camera }
+import ./effects { Effects, ripple_seconds }
+
+pub table Band | meaning: Str | color: Literal | ink: Literal {
+  firm         | "Firm"       | "#cdeedd"      | "#17423c"
+  slipping     | "Slipping"   | "#7ccbdc"      | "#0f3a4a"
+  sliding      | "Sliding"    | "#2a6fb5"      | "#ffffff"
+  too_deep     | "Too deep"   | "#9c1f33"      | "#ffe3df"
+}
+
+pub fn band_of(depth: Depth) -> Band {
+  if is_too_deep(depth) { return :too_deep }
+  match footing.slip(depth) {
+    0 => :firm
+    1..=29 => :slipping
+    else => :sliding
+  }
+}
+
+expect band_of(11) == :firm and band_of(12) == :slipping and band_of(15) == :slipping
+expect band_of(16) == :sliding and band_of(18) == :sliding and band_of(19) == :too_deep
+
+// Calls `draw` for each square that she has felt and that's under water today.
+pub fn each_sounding(wader: Wader, draw: fn(Square, Depth)) {
+  for square, _ in wader.soundings {
+    if wader.charted_depth(square) is some(depth) and depth > 0 { draw(square, depth) }
+  }
+}
+
+pub fn draw(pen: Pen, wader: Wader, effects: Effects, camera: Camera) {
+  side = square_meters - 0.1
+  each_sounding(wader, (square, depth) => {
+    center = square.center()
+    if not camera.sees(center, 1.0) { return }
+    band = band_of(depth)
+    pen.global_alpha = 0.72
+    brush.slab(pen, center, side, side, band.color, corner: 0.28)
+    pen.global_alpha = 1
+    brush.label(pen, in_meters(depth), center, 0.48, band.ink)
+  })
+
+  if effects.balk is some(balk) {
+    flash = 0.6 * (balk.age * 8.0).sin().abs()
+    brush.slab(pen, balk.square.center(), side, side, "rgb(255 120 100 / {flash})", corner: 0.28)
+  }
+
+  for ripple in effects.ripples {
+    spread = ripple.age / ripple_seconds
+    color = "rgb(255 250 235 / {0.8 * (1.0 - spread)})"
+    brush.ring(pen, ripple.center, ripple.size * (0.2 + spread), 0.07 * ripple.size, color)
+  }
+}
