@@ -1,26 +1,7 @@
-import test_tabs { BrowserTab, css, open_tab, wait }
+import test_tabs { css, wait }
+import ./helpers { hold, on_the_bank, position }
 
 with test_tabs
-
-fn on_the_bank() -> BrowserTab {
-  tab = open_tab("/")
-  tab.resize(900, 600)
-  tab.set_frame_rate(10)
-  wait(1s)
-  tab
-}
-
-// Her meters across the river and down it, from the canvas's label.
-fn position(tab: BrowserTab) -> List<Int> {
-  tab.name_of(css(".scene")).words().list().filter_map(word => word.utf8()?.to_int())
-}
-
-fn hold(tab: BrowserTab, key: Str, time: Duration) {
-  tab.key_down(key)
-  wait(time)
-  tab.key_up(key)
-  wait(1s)
-}
 
 test "she walks at 2.6 m a second while a key is held, and stops when it's let go" {
   tab = on_the_bank()

@@ -49,8 +49,7 @@ fn animate(canvas: HTMLCanvasElement) {
     last_frame = now
     controls.lead_to(@press.map(it => camera.to_world(it.pixel)))
     brush.fit(pen, camera.screen, min(window.device_pixel_ratio, 2.0))
-    time = if Window.matches_media("(prefers-reduced-motion: reduce)") { 0.0 } else { now / 1000.0 }
-    scene.draw(pen, game.journey, game.effects, camera, time)
+    scene.draw(pen, game.journey, game.effects, camera, scenery_time(now))
   }
 }
 
@@ -60,5 +59,10 @@ fn framing() -> Camera {
   screen = at(F64(width), F64(height))
   ahead = game.journey.wader.position + Vector.toward(game.journey.heading) * 2.5
   center = at(ahead.x, brush.blend(ahead.y, reach_meters / 2.0, 0.15))
-  Camera { center, scale: max((screen.x * screen.y).sqrt() / 27.0, 24.0), screen }
+  Camera { center, scale: max((screen.x * screen.y).sqrt() / 23.0, 26.0), screen }
+}
+
+// The scenery's clock, in seconds. It stands still for someone who has asked for less motion.
+pub fn scenery_time(frame_time: F64) -> F64 {
+  if Window.matches_media("(prefers-reduced-motion: reduce)") { 0.0 } else { frame_time / 1000.0 }
 }

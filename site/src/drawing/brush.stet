@@ -49,6 +49,17 @@ pub fn curve(pen: Pen, from: Vector, pull: Vector, to: Vector, width: F64, color
   stroke(pen, width, color)
 }
 
+// A curve that's one width at its start and another at its end.
+pub fn taper(pen: Pen, from: Vector, pull: Vector, to: Vector, start: F64, end: F64, color: Str) {
+  var last = from
+  for step in 1..=12 {
+    along = F64(step) / 12.0
+    next = from * (1.0 - along).powi(2) + pull * (2.0 * along * (1.0 - along)) + to * along.powi(2)
+    line(pen, [last, next], blend(start, end, along), color)
+    last = next
+  }
+}
+
 pub fn trace_path(pen: Pen, points: [Vector]) {
   pen.begin_path()
   for point in points { pen.line_to(point.x, point.y) }

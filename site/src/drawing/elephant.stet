@@ -76,18 +76,8 @@ fn draw_trunk(pen: Pen, journey: Journey, time: F64) {
   root = at(1.05, 0.0)
   tip = journey.trunk.tip(0.0) + at(0.3, 0.22 * (time * 1.4).sin()) * (1.0 - lowered)
   pull = at(blend(root.x, tip.length(), 0.65), -0.12 * tip.y)
-  points = List.filled_by(13, i => {
-    along = F64(i) / 12.0
-    root * (1.0 - along).powi(2) + pull * (2.0 * along * (1.0 - along)) + tip * along.powi(2)
-  })
-
-  for (color, margin) in [(hide_dark, 0.07), (hide, 0.0)] {
-    for i in 1..points.size {
-      brush.line(pen, points[i - 1..i + 1], blend(0.46, 0.17, F64(i) / 12.0) + margin, color)
-    }
-  }
-
-  for i in 2..6 { brush.disc(pen, points[2 * i - 2], 0.05, gold) }
+  brush.taper(pen, root, pull, tip, 0.53, 0.24, hide_dark)
+  brush.taper(pen, root, pull, tip, 0.46, 0.17, hide)
   brush.disc(pen, tip, 0.1, freckle)
   if journey.trunk.is_on_bed() { brush.ring(pen, tip, 0.26, 0.06, "rgb(255 246 220 / 0.8)") }
 }

@@ -1,0 +1,40 @@
+// The page's tests play Amtola's first river. She sets off along row 11 of its bed, whose depths
+// from column 10 to column 23 are 0.4, 1.0, 1.0, 1.0, 1.1, 1.0, 1.4, 2.1, 2.7, 2.4, 2.4, 2.1, 1.4
+// and 0.8 m.
+import test_tabs { BrowserTab, css, open_tab, wait }
+
+pub fn on_the_bank() -> BrowserTab {
+  tab = open_tab("/")
+  tab.resize(900, 600)
+  tab.set_frame_rate(10)
+  wait(1s)
+  tab
+}
+
+// Her meters across the river and down it, from the canvas's label.
+pub fn position(tab: BrowserTab) -> List<Int> {
+  tab.name_of(css(".scene")).words().list().filter_map(word => word.utf8()?.to_int())
+}
+
+pub fn hold(tab: BrowserTab, key: Str, time: Duration) {
+  tab.key_down(key)
+  wait(time)
+  tab.key_up(key)
+  wait(1s)
+}
+
+// The depth, her weight on her feet, how fast she's sliding and how many boxes are dry.
+pub fn readings(tab: BrowserTab) -> List<Text> { tab.texts(css(".load dd")) }
+
+// The color of a square on one of Amtola's maps, which show 44 m of the 56 m from side to side.
+pub fn map_color(tab: BrowserTab, column: Int, row: Int, map: Str = ".chart canvas") -> Text {
+  scale = tab.bounding_box(css(map)).width / 44.0
+  color = tab.color_at(
+    css(map),
+    (1.5 * F64(column) + 0.75 - 6.0) * scale,
+    (1.5 * F64(row) + 0.75) * scale,
+  )
+  "#{color.r.hex(2)}{color.g.hex(2)}{color.b.hex(2)}"
+}
+
+pub const unsounded = "#dcc69a"

@@ -1,0 +1,76 @@
+// The two panels that a player reads while she wades: her load, and the map.
+import browser
+import ./drawing/gauge
+import ./drawing/map
+import ./drawing/soundings { Band }
+import ./game
+import ./river_view { scenery_time }
+import ./rules/depth { in_meters }
+import ./rules/footing
+import ./rules/load
+
+pub view LoadPanel() {
+  live depth = game.journey.wader.depth()
+  live sliding = game.journey.sliding_speed()
+  live dry_count = load.box_count - load.wet_count(game.journey.wader.deepest)
+
+  <section class="panel load" aria-label="Her load">
+    <canvas
+      role="img"
+      aria-label="The water against her side"
+      on.mount={await animate_gauge(element)}
+    ></canvas>
+    <dl>
+      <div><dt>"Depth"</dt><dd>"{in_meters(@depth)} m"</dd></div>
+      <div><dt>"Weight on feet"</dt><dd>"{footing.weight_on_feet(@depth)}%"</dd></div>
+      <div class.alarm={@sliding >= 0.25}>
+        <dt>"Sliding"</dt><dd>"{@sliding.to_fixed(1)} m/s"</dd>
+      </div>
+      <div class.alarm={@dry_count < load.box_count}>
+        <dt>"Dry boxes"</dt><dd>"{@dry_count} of {load.box_count}"</dd>
+      </div>
+    </dl>
+  </section>
+}
+
+fn animate_gauge(canvas: HTMLCanvasElement) {
+  pen = canvas.get_context("2d") else return
+  loop {
+    now = await Window.next_frame()
+    gauge.draw(pen, game.journey, game.effects, scenery_time(now))
+  }
+}
+
+pub view MapPanel() {
+  <section class="panel chart" aria-label="Her map"><RiverMap/></section>
+}
+
+pub view RiverMap() {
+  live rise = game.journey.wader.rise
+
+  <figure class="river-map" style.--meters-across={map.meters_across(game.journey.surface)}>
+    <canvas
+      role="img"
+      aria-label="The squares that she has felt"
+      on.mount={await animate_map(element)}
+    ></canvas>
+    <figcaption>
+      <ul class="legend">
+        for band in Band.all {
+          <li><i style.background-color={band.color}></i>{band.meaning}</li>
+        }
+      </ul>
+      if @rise > 0 {
+        <p>"Each depth includes the river's rise of {in_meters(@rise)} m."</p>
+      }
+    </figcaption>
+  </figure>
+}
+
+fn animate_map(canvas: HTMLCanvasElement) {
+  pen = canvas.get_context("2d") else return
+  loop {
+    map.draw(pen, game.journey)
+    await sleep(100ms)
+  }
+}

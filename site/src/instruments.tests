@@ -1,0 +1,40 @@
+import test_tabs { BrowserTab, becomes_true, css, wait }
+import ./helpers { hold, map_color, on_the_bank, position, readings, unsounded }
+
+with test_tabs
+
+test "the readings follow her from the bank into a hole" {
+  tab = on_the_bank()
+  expect readings(tab) == ["0.0 m", "100%", "0.0 m/s", "6 of 6"]
+  tab.key_down("up")
+  wait(4s)
+  expect readings(tab) == ["1.0 m", "86%", "0.0 m/s", "6 of 6"]
+  expect becomes_true(5s, () => readings(tab)[0] == "2.1 m")
+  expect readings(tab) == ["2.1 m", "35%", "1.0 m/s", "4 of 6"]
+}
+
+// Whether the side view shows water at this height, in the open space ahead of her.
+fn is_muddy_at(tab: BrowserTab, meters: F64) -> Bool {
+  scale = tab.bounding_box(css(".load canvas")).width / 280.0
+  color = tab.color_at(css(".load canvas"), 272.0 * scale, (176.0 - 46.0 * meters) * scale)
+  color.r > color.b + 30
+}
+
+test "the side view has the water at the depth where she stands" {
+  tab = on_the_bank()
+  expect not is_muddy_at(tab, 0.2)
+  hold(tab, "up", 3500ms)
+  expect readings(tab)[0] == "1.0 m"
+  expect is_muddy_at(tab, 0.9) and not is_muddy_at(tab, 1.1)
+}
+
+test "the map gains the squares that her trunk sweeps, and no others" {
+  tab = on_the_bank()
+  hold(tab, "up", 5200ms)
+  expect position(tab) == [23, 17]
+  expect map_color(tab, 17, 11) == unsounded and map_color(tab, 16, 12) == unsounded
+  tab.press("space")
+  wait(3s)
+  expect map_color(tab, 17, 11) == "#9c1f33" and map_color(tab, 16, 12) == "#2a6fb5"
+  expect map_color(tab, 19, 11) == unsounded and map_color(tab, 15, 15) == unsounded
+}
