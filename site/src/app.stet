@@ -1,14 +1,36 @@
+import widgets/shortcuts { Command }
+import widgets/tooltips { Tooltips }
 import ./controls
-import ./instruments { LoadPanel, MapPanel }
+import ./game
+import ./hud { Hud }
+import ./menu { Menu }
+import ./pause { PauseDialog }
 import ./river_view { RiverView }
 
+type Shortcut = sweep | pause
+
+const commands = [
+  Command { id: Shortcut.sweep, label: "Lower or lift her trunk", keys: "space" },
+  Command { id: Shortcut.pause, label: "Pause", keys: "escape" },
+]
+
+var listener = shortcuts.Listener()
+
+fn press_key(event: KeyEvent) {
+  if game.screen != :playing { return }
+  match @listener.press(event, commands) {
+    none => controls.press_key(event)
+    some(_) if event.repeat => return
+    some(:sweep) => controls.toggle_sweeping()
+    some(:pause) => game.pause()
+  }
+}
+
 view Page() {
-  <main
-    class="game light"
-    on.keydown={if event.key == " " { controls.toggle_sweeping() } else { controls.press(event) }}
-    on.keyup={controls.release(event)}
-  >
+  <main class="game light" on.keydown={press_key(event)} on.keyup={controls.release_key(event)}>
     <RiverView/>
-    <div class="hud"><LoadPanel/><MapPanel/></div>
+    if game.screen == :menu { <Menu/> } else { <Hud/> }
+    if game.screen == :paused { <PauseDialog/> }
+    <Tooltips/>
   </main>
 }

@@ -1,4 +1,5 @@
 // Turns the keys and the pointer into orders for the elephant.
+import ./drawing/camera { Camera }
 import ./rules/journey { Journey, Orders }
 import ./rules/vector { Vector, turn_between }
 
@@ -16,25 +17,49 @@ table command_for(code: Str) -> Command? {
   else                   => none
 }
 
-var held_keys = Set<Text>()
+data Touch { pointer_id: Int, pixel: Vector }
 
-// The point in the world that a pressed pointer is leading her to.
+var held_keys = Set<Text>()
+var touch: Touch? = none
+
+// The point in the world that's under a pressed pointer.
 var lead: Vector? = none
 
 pub var is_sweeping = false
 
-pub fn press(event: KeyEvent) {
+pub fn press_key(event: KeyEvent) {
   if command_for(event.code) is none or event.ctrl or event.meta or event.alt { return }
   event.prevent_default()
   @held_keys.add(event.code)
 }
 
-pub fn release(event: KeyEvent) { @held_keys.swap_remove(event.code) }
-pub fn lead_to(point: Vector?) { @lead = point }
+pub fn release_key(event: KeyEvent) { @held_keys.swap_remove(event.code) }
+
+pub fn press_pointer(event: PointerEvent) {
+  if event.button == 0 { @touch = touch_of(event) }
+}
+
+pub fn move_pointer(event: PointerEvent) {
+  if @touch?.pointer_id == event.id { @touch = touch_of(event) }
+}
+
+pub fn release_pointer(event: PointerEvent) {
+  if @touch?.pointer_id == event.id { @touch = none }
+}
+
+fn touch_of(event: PointerEvent) -> Touch {
+  Touch { pointer_id: event.id, pixel: Vector { x: event.x, y: event.y } }
+}
+
+// The world moves under a pointer that's held still, so this is called on every frame.
+pub fn look_through(camera: Camera) { @lead = @touch.map(it => camera.to_world(it.pixel)) }
+
+pub fn lift_trunk() { @is_sweeping = false }
 pub fn toggle_sweeping() { @is_sweeping = not @is_sweeping }
 
 pub fn let_go() {
   @held_keys = Set<Text>()
+  @touch = none
   @lead = none
 }
 

@@ -1,17 +1,71 @@
 // The journey that's being played, and the loop that moves it on.
+import router
 import ./controls
 import ./drawing/effects { Effects }
 import ./rules/journey { Journey, longest_tick }
 import ./rules/riverbed { River }
-import ./rules/village { first_river }
+import ./rules/village { RiverNumber, Village, first_river }
 
 // A hidden tab gets no frames, so a longer gap than this counts as this many milliseconds.
 const longest_frame = 100.0
 
-pub var journey = Journey(River(:amtola, first_river))
+pub type Screen = menu | playing | paused
+
+pub var screen = Screen.menu
+pub var village = village_in_address()
+pub var river_number = river_in_address()
+pub var journey = Journey(River(village_in_address(), river_in_address()))
 pub var effects = Effects {}
 
+// The journey as it was when this crossing began.
+var checkpoint: Journey? = none
+
+fn village_in_address() -> Village {
+  Village.from_name(router.query("village") else "") else :amtola
+}
+
+fn river_in_address() -> RiverNumber {
+  number = router.query("river")?.to_int() else return first_river
+  RiverNumber.of(number) else first_river
+}
+
+// The choice goes in the address, so that a link gives a friend the same river.
+pub fn choose(chosen: Village, number: RiverNumber) {
+  @village = chosen
+  @river_number = number
+  @journey = Journey(River(chosen, number))
+  @effects = Effects {}
+  @screen = :menu
+  router.replace("?village={chosen.name}&river={number}")
+}
+
+pub fn return_to_menu() { choose(@village, @river_number) }
+
+pub fn begin_crossing() {
+  @checkpoint = @journey
+  @effects = Effects {}
+  controls.let_go()
+  controls.lift_trunk()
+  @screen = :playing
+}
+
+pub fn retry_crossing() {
+  @journey = @checkpoint else return
+  begin_crossing()
+}
+
+pub fn pause() {
+  controls.let_go()
+  if @screen == :playing { @screen = :paused }
+}
+
+pub fn resume() {
+  if @screen == :paused { @screen = :playing }
+}
+
 task play {
+  run while @screen == :playing
+
   var last_frame = await Window.next_frame()
   loop {
     now = await Window.next_frame()
@@ -30,10 +84,10 @@ fn advance(seconds: F64) {
   @effects.advance(seconds, @journey, orders.turn.clamp(-1.0, 1.0))
 }
 
-// A key that's let go in another window is never reported.
-task release_keys {
+// A key that's let go in another window is never reported, so the game waits for the player.
+task pause_when_left {
   loop {
     await Window.wait_for(["blur"])
-    controls.let_go()
+    pause()
   }
 }

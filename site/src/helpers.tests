@@ -7,6 +7,7 @@ pub fn on_the_bank() -> BrowserTab {
   tab = open_tab("/")
   tab.resize(900, 600)
   tab.set_frame_rate(10)
+  tab.click("Set off")
   wait(1s)
   tab
 }

@@ -10,29 +10,17 @@ import ./rules/grid { reach_meters }
 import ./rules/journey { Journey }
 import ./rules/vector { Vector }
 
-data Press { pointer_id: Int, pixel: Vector }
-
-var press: Press? = none
-
 pub view RiverView() {
   <canvas
     class="scene"
     role="img"
     aria-label={describe(game.journey)}
     on.mount={await animate(element)}
-    on.pointerdown={if event.button == 0 { follow(event) }}
-    on.pointermove={if @press?.pointer_id == event.id { follow(event) }}
-    on.pointerup={lift(event)}
-    on.pointercancel={lift(event)}
+    on.pointerdown={if game.screen == :playing { controls.press_pointer(event) }}
+    on.pointermove={controls.move_pointer(event)}
+    on.pointerup={controls.release_pointer(event)}
+    on.pointercancel={controls.release_pointer(event)}
   ></canvas>
-}
-
-fn follow(event: PointerEvent) {
-  @press = Press { pointer_id: event.id, pixel: at(event.x, event.y) }
-}
-
-fn lift(event: PointerEvent) {
-  if @press?.pointer_id == event.id { @press = none }
 }
 
 fn describe(journey: Journey) -> Text {
@@ -47,19 +35,33 @@ fn animate(canvas: HTMLCanvasElement) {
     now = await Window.next_frame()
     camera.glide_toward(framing(), (now - last_frame) / 1000.0)
     last_frame = now
-    controls.lead_to(@press.map(it => camera.to_world(it.pixel)))
+    controls.look_through(camera)
     brush.fit(pen, camera.screen, min(window.device_pixel_ratio, 2.0))
     scene.draw(pen, game.journey, game.effects, camera, scenery_time(now))
   }
 }
 
-// The camera looks a little ahead of her, and leans toward the middle of the reach.
 fn framing() -> Camera {
   (width, height) = Window.size()
   screen = at(F64(width), F64(height))
-  ahead = game.journey.wader.position + Vector.toward(game.journey.heading) * 2.5
+  if game.screen == :menu { beside_menu(screen) } else { following(game.journey, screen) }
+}
+
+// The camera looks a little ahead of her, and leans toward the middle of the reach.
+fn following(journey: Journey, screen: Vector) -> Camera {
+  ahead = journey.wader.position + Vector.toward(journey.heading) * 2.5
   center = at(ahead.x, brush.blend(ahead.y, reach_meters / 2.0, 0.15))
   Camera { center, scale: max((screen.x * screen.y).sqrt() / 23.0, 26.0), screen }
+}
+
+// The menu covers the left of a wide screen, and the bottom of a narrow one.
+fn beside_menu(screen: Vector) -> Camera {
+  if screen.x < 760.0 {
+    return Camera { center: at(14.0, 16.5 + screen.y * 0.36 / 24.0), scale: 24.0, screen }
+  }
+
+  scale = max((screen.x - 470.0) / 48.0, screen.y / 46.0)
+  Camera { center: at(3.5 + (screen.x / 2.0 - 470.0) / scale, 14.5), scale, screen }
 }
 
 // The scenery's clock, in seconds. It stands still for someone who has asked for less motion.

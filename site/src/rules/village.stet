@@ -13,6 +13,7 @@ pub table Village | title: Str | channels: Int | current: Int | rise: Rise | for
 pub fn Village.next(self) -> Village? { Village.all.get(Int(self) + 1) }
 
 // A village and a river number give the same river to everyone.
-pub type RiverNumber = Int where 1 <= it <= 9999, "Choose a number from 1 to 9999."
+pub type RiverNumber = Int where 1 <= it <= last_river
 
 pub const first_river: RiverNumber = 12
+pub const last_river = 9999

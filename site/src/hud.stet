@@ -1,0 +1,45 @@
+// All that lies over the river during a crossing.
+import icons { Icon }
+import ./controls
+import ./game
+import ./instruments { LoadPanel, MapPanel }
+import ./words
+
+pub view Hud() {
+  <div class="hud">
+    <header>
+      <hgroup class="panel errand">
+        <h1>{words.errand(game.journey)}</h1>
+        <p role="timer" class.alarm={game.journey.daylight_left() < 20.0}>
+          <Icon name={if game.journey.daylight_left() > 0.0 { icons.sun } else { icons.moon }}/>
+          {words.daylight(game.journey.daylight_left())}
+        </p>
+      </hgroup>
+      <button
+        class="icon"
+        aria-label="Pause"
+        data-tip="Pause, and see the map"
+        data-tip-keys="Esc"
+        on.click={game.pause()}
+      >
+        <Icon name={icons.pause}/>
+      </button>
+    </header>
+    <LoadPanel/>
+    <TrunkButton/>
+    <MapPanel/>
+  </div>
+}
+
+// A second finger never makes a click, so a touch works the button as soon as it lands.
+view TrunkButton() {
+  <button
+    class="trunk"
+    class.sweeping={controls.is_sweeping}
+    on.pointerdown={controls.toggle_sweeping()}
+    on.click={if event.click_count == 0 { controls.toggle_sweeping() }}
+  >
+    <Icon name={icons.radar}/>
+    if controls.is_sweeping { "Lift her trunk" } else { "Sweep her trunk" }
+  </button>
+}
