@@ -6,6 +6,7 @@
   --paper: #fbf3dd;
   --ink: #2c2722;
   --faded: #6b5d48;
+  --secondary: #efe2bf;
   --alarm: #9c1f33;
   --font-heading: "Iowan Old Style", "Palatino Linotype", Palatino, Georgia, "Liberation Serif", serif;
   --lift: 0 2px 4px rgb(40 25 10 / 0.25), 0 10px 28px rgb(40 25 10 / 0.3);
@@ -84,7 +85,6 @@ body { margin: 0 }
   max-height: calc(100% - 24px);
   padding: 28px;
   overflow-y: auto;
-  border-top: 8px solid var(--primary);
 }
 .menu h1 { margin: 0 0 12px; font-size: 64px; line-height: 0.95; letter-spacing: -0.02em; color: #a63a22 }
 .menu h1 span { display: block; margin-top: 4px; font-size: 36px; font-style: italic; font-weight: 400; color: var(--ink) }
@@ -95,7 +95,7 @@ body { margin: 0 }
 .village { display: flex; align-items: center; gap: 12px; margin: 0; padding: 8px 12px; border: 2px solid #e8dab6; border-radius: 10px; cursor: pointer }
 .village:hover { border-color: #d3bd8a }
 .village:has(:checked) { border-color: var(--primary); background: #fffaf0 }
-.village > span { flex: 1 }
+.village .stars { display: flex; margin-left: auto; font-size: 18px }
 .village strong { display: block; font: 700 18px / 1.2 var(--font-heading) }
 .village small { color: var(--faded) }
 
@@ -111,9 +111,43 @@ body { margin: 0 }
 .keys p { margin: 0 }
 
 /* The pause and the reports */
-dialog.sheet { width: min(640px, 100vw - 20px); max-width: none; background: var(--paper); color: var(--ink); border-top: 8px solid var(--primary) }
+dialog.sheet { width: min(640px, 100vw - 20px); max-width: none; background: var(--paper); color: var(--ink); border: 0; border-radius: 16px }
 dialog.sheet::backdrop { background: rgb(30 20 10 / 0.35); backdrop-filter: none }
-.sheet h2 { margin: 0; font-size: 30px; line-height: 1.15 }
-.sheet .river-map canvas { width: min(100%, var(--meters-across) * 7px); margin: auto }
+.sheet .stack { --gap: 14px }
+.sheet h2 { margin: 0; font: 700 30px / 1.15 var(--font-heading); color: #a63a22 }
+.sheet hgroup p { font-size: 16px; color: var(--ink) }
+.sheet .river-map canvas { width: min(100%, var(--meters-across) * min(8px, 0.95vh)); margin: auto }
 .sheet footer { display: flex; flex-wrap: wrap; justify-content: end; gap: 8px }
 .lessons { margin: 0; padding-left: 18px; font-size: 14px }
+
+.boxes { display: grid; grid-template-columns: repeat(6, 1fr); gap: 8px; margin: 0; padding: 0; list-style: none }
+.boxes li {
+  position: relative;
+  display: grid;
+  justify-items: center;
+  margin: 0;
+  padding: 18px 0 8px;
+  border: 2px solid #39302b;
+  border-radius: 8px;
+  background: #fffdf5;
+  animation: stamp 0.3s calc(var(--order) * 0.12s) backwards;
+}
+/* The slot in the lid. */
+.boxes li::before { content: ""; position: absolute; top: 8px; width: 40%; height: 4px; border-radius: 2px; background: currentColor }
+.boxes b { font-size: 28px; line-height: 1.1 }
+.boxes li > span { font-size: 12px; font-weight: 700; letter-spacing: 0.1em; text-transform: uppercase; color: #23683c }
+.boxes .wet { background: #3d566b; color: #e2eff8 }
+.boxes .wet > span { color: inherit }
+
+@keyframes stamp { from { opacity: 0; scale: 1.4 } }
+@media (prefers-reduced-motion: reduce) { .boxes li { animation: none } }
+
+.forecast { display: flex; align-items: center; gap: 12px; margin: 0; padding: 10px 14px; border-radius: 10px; background: #dcebe6 }
+.forecast svg { flex: none; width: 28px; height: 28px }
+
+.goals { display: grid; grid-template-columns: repeat(3, 1fr); gap: 8px; margin: 0; padding: 0; list-style: none }
+.goals li { display: grid; justify-items: center; align-content: start; gap: 2px; margin: 0; text-align: center; color: var(--faded) }
+.goals .earned { color: var(--ink); font-weight: 700 }
+.goals svg { width: 36px; height: 36px }
+:is(.goals, .stars) svg { color: #c4b28a }
+:is(.goals, .stars) .earned svg { color: #b57d0c; fill: #f2b937 }

@@ -5,6 +5,7 @@ import ./game
 import ./hud { Hud }
 import ./menu { Menu }
 import ./pause { PauseDialog }
+import ./report { HomeReport, VillageReport }
 import ./river_view { RiverView }
 
 type Shortcut = sweep | pause
@@ -31,6 +32,9 @@ view Page() {
     <RiverView/>
     if game.screen == :menu { <Menu/> } else { <Hud/> }
     if game.screen == :paused { <PauseDialog/> }
+    if game.screen == :report {
+      if game.journey.stage == :home { <HomeReport/> } else { <VillageReport/> }
+    }
     <Tooltips/>
   </main>
 }

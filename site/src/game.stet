@@ -2,14 +2,16 @@
 import router
 import ./controls
 import ./drawing/effects { Effects }
+import ./records
 import ./rules/journey { Journey, longest_tick }
 import ./rules/riverbed { River }
+import ./rules/stars
 import ./rules/village { RiverNumber, Village, first_river }
 
 // A hidden tab gets no frames, so a longer gap than this counts as this many milliseconds.
 const longest_frame = 100.0
 
-pub type Screen = menu | playing | paused
+pub type Screen = menu | playing | paused | cheering | report
 
 pub var screen = Screen.menu
 pub var village = village_in_address()
@@ -49,6 +51,16 @@ pub fn begin_crossing() {
   @screen = :playing
 }
 
+pub fn start_home() {
+  @journey.start_home()
+  begin_crossing()
+}
+
+pub fn go_on_to(next: Village) {
+  choose(next, @river_number)
+  begin_crossing()
+}
+
 pub fn retry_crossing() {
   @journey = @checkpoint else return
   begin_crossing()
@@ -67,11 +79,24 @@ task play {
   run while @screen == :playing
 
   var last_frame = await Window.next_frame()
-  loop {
+  while @journey.is_under_way() {
     now = await Window.next_frame()
     advance(min(now - last_frame, longest_frame) / 1000.0)
     last_frame = now
   }
+
+  controls.let_go()
+  controls.lift_trunk()
+  records.record(@village, stars.count_earned(@journey))
+  @screen = :cheering
+}
+
+// The report waits a moment, so that a key that was meant for her doesn't dismiss it.
+task bring_report {
+  run while @screen == :cheering
+
+  await sleep(1.5s)
+  @screen = :report
 }
 
 fn advance(seconds: F64) {

@@ -2,6 +2,8 @@
 // from column 10 to column 23 are 0.4, 1.0, 1.0, 1.0, 1.1, 1.0, 1.4, 2.1, 2.7, 2.4, 2.4, 2.1, 1.4
 // and 0.8 m.
 import test_tabs { BrowserTab, css, open_tab, wait }
+import ./rules/journey { Journey, Orders }
+import ./rules/pilot { Pilot, advance_a_tenth }
 
 pub fn on_the_bank() -> BrowserTab {
   tab = open_tab("/")
@@ -39,3 +41,36 @@ pub fn map_color(tab: BrowserTab, column: Int, row: Int, map: Str = ".chart canv
 }
 
 pub const unsounded = "#dcc69a"
+
+// Plays a crossing on the keys, as the pilot would. `shadow` is moved on in step with the page, so
+// that the pilot has something to look at.
+pub fn pilot_across(tab: BrowserTab, edit shadow: Journey) {
+  var pilot = Pilot(), last = Orders {}, unplayed = 0s
+  while shadow.is_under_way() {
+    orders = pilot.orders(shadow)
+    if orders != last {
+      wait(replace(edit unplayed, 0s))
+      change_keys(tab, last, orders)
+    }
+
+    advance_a_tenth(edit shadow, orders)
+    unplayed += 100ms
+    last = orders
+  }
+
+  wait(unplayed)
+  change_keys(tab, last, Orders { is_sweeping: last.is_sweeping })
+  wait(2s)
+}
+
+fn change_keys(tab: BrowserTab, from: Orders, to: Orders) {
+  if from.is_sweeping != to.is_sweeping { tab.press("space") }
+  for (key, was_down, is_down) in [
+    ("up", from.pace > 0.0, to.pace > 0.0),
+    ("left", from.turn < 0.0, to.turn < 0.0),
+    ("right", from.turn > 0.0, to.turn > 0.0),
+  ] {
+    if is_down and not was_down { tab.key_down(key) }
+    if was_down and not is_down { tab.key_up(key) }
+  }
+}

@@ -2,7 +2,9 @@
 import icons { Icon }
 import ./game
 import ./pause { Keys }
+import ./records
 import ./rules/depth { in_meters }
+import ./rules/stars { Star }
 import ./rules/village { RiverNumber, Village, last_river }
 
 pub view Menu() {
@@ -61,6 +63,8 @@ pub view Menu() {
 }
 
 view VillageChoice(village: Village, on.choose) {
+  live best = records.best_stars(village)
+
   <label class="village">
     <input
       type="radio"
@@ -74,6 +78,11 @@ view VillageChoice(village: Village, on.choose) {
       <small>
         "{village.channels.with_noun("channel", "channels")}, rising {in_meters(village.rise)} m"
       </small>
+    </span>
+    <span class="stars" role="img" aria-label="{@best} of {Star.all.size} stars">
+      for i in 0..Star.all.size {
+        <span class.earned={i < @best}><Icon name={icons.star}/></span>
+      }
     </span>
   </label>
 }

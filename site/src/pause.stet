@@ -6,22 +6,24 @@ import ./rules/depth { in_meters, wading_limit }
 
 pub view PauseDialog() {
   <Dialog class="sheet" aria-label="Paused" on.close={game.resume()}>
-    <h2>"Paused"</h2>
-    <RiverMap/>
-    <ul class="lessons">
-      <li>
-        "The lowest box hangs at {in_meters(wading_limit)} m. She won't step into anything deeper, "
-        "but only if she has felt it first."
-      </li>
-      <li>"Deep water lifts her, and she slides. Angle her upstream to hold her line."</li>
-      <li>"She's slow while she sweeps, so lift her trunk over ground that you know."</li>
-    </ul>
-    <Keys/>
-    <footer>
-      <button type="button" on.click={game.return_to_menu()}>"Choose a river"</button>
-      <button type="button" on.click={game.retry_crossing()}>"Restart this crossing"</button>
-      <button type="button" class="primary" autofocus on.click={game.resume()}>"Carry on"</button>
-    </footer>
+    <div class="stack">
+      <h2>"Paused"</h2>
+      <RiverMap/>
+      <ul class="lessons">
+        <li>
+          "The lowest box hangs at {in_meters(wading_limit)} m. She refuses anything deeper, "
+          "if she has felt it first."
+        </li>
+        <li>"Deep water lifts her, and she slides. Angle her upstream to hold her line."</li>
+        <li>"She's slow while she sweeps, so lift her trunk over ground that you know."</li>
+      </ul>
+      <Keys/>
+      <footer>
+        <button type="button" on.click={game.return_to_menu()}>"Choose a river"</button>
+        <button type="button" on.click={game.retry_crossing()}>"Restart this crossing"</button>
+        <button type="button" class="primary" autofocus on.click={game.resume()}>"Carry on"</button>
+      </footer>
+    </div>
   </Dialog>
 }
 

@@ -1,5 +1,6 @@
 // The sentences that the page makes from a journey.
 import ./rules/journey { Journey }
+import ./rules/load { BallotBox }
 
 pub fn errand(journey: Journey) -> Text {
   village = journey.surface.village.title
@@ -17,3 +18,18 @@ pub fn daylight(seconds_left: F64) -> Text {
 
 expect daylight(130.0) == "2:10 until dark" and daylight(0.2) == "0:01 until dark"
 expect daylight(0.0) == "Night has fallen"
+
+pub fn verdict(boxes: [BallotBox]) -> Text {
+  wet = load.wet_numbers(boxes)
+  if wet.size == boxes.size { return "Every box is wet." }
+  match wet {
+    [] => "Every box is dry."
+    [only] => "Box {only} is wet."
+    [.., last] => "Boxes {wet[..wet.size - 1].map(n => "{n}").join(", ")} and {last} are wet."
+  }
+}
+
+expect verdict(load.inspect(18)) == "Every box is dry."
+expect verdict(load.inspect(19)) == "Box 1 is wet."
+expect verdict(load.inspect(23)) == "Boxes 1, 2 and 3 are wet."
+expect verdict(load.inspect(29)) == "Every box is wet."

@@ -1,0 +1,76 @@
+// The polling officer's report, at the village and again at home.
+import icons { Icon }
+import widgets/dialog { AlertDialog }
+import ./game
+import ./instruments { RiverMap }
+import ./rules/depth { in_meters }
+import ./rules/load { BallotBox }
+import ./rules/stars { Star }
+import ./words
+
+pub view VillageReport() {
+  <AlertDialog class="sheet" aria-label="Report" on.close={}>
+    <div class="stack">
+      <Boxes title="Arrived at {game.village.title}" boxes={game.journey.at_village}/>
+      <RiverMap/>
+      <p class="forecast">
+        <Icon name={icons.cloud_rain}/>
+        <span>
+          "It rains in the hills while the village votes. The river will be "
+          <strong>"{in_meters(game.village.rise)} m higher"</strong>
+          " on the way home, over the same bed."
+        </span>
+      </p>
+      <footer>
+        <button type="button" on.click={game.retry_crossing()}>"Restart this crossing"</button>
+        <button type="button" class="primary" autofocus on.click={game.start_home()}>
+          "Start for home"
+        </button>
+      </footer>
+    </div>
+  </AlertDialog>
+}
+
+pub view HomeReport() {
+  <AlertDialog class="sheet" aria-label="Report" on.close={game.return_to_menu()}>
+    <div class="stack">
+      <Boxes
+        title="Home from {game.village.title} in {words.clock(game.journey.seconds.floor())}"
+        boxes={game.journey.at_home}
+      />
+      <RiverMap/>
+      <ul class="goals">
+        for star in Star.all {
+          is_earned = stars.is_earned(star, game.journey)
+          <li class.earned={is_earned}>
+            <Icon name={icons.star}/>
+            <span class="sr-only">
+              if is_earned { "Won: " } else { "Missed: " }
+            </span>
+            {star.goal}
+          </li>
+        }
+      </ul>
+      <footer>
+        <button type="button" on.click={game.retry_crossing()}>"Restart this crossing"</button>
+        <button type="button" on.click={game.return_to_menu()}>"Choose a river"</button>
+        if game.village.next() is some(next) {
+          <button type="button" class="primary" autofocus on.click={game.go_on_to(next)}>
+            "On to {next.title}"
+          </button>
+        }
+      </footer>
+    </div>
+  </AlertDialog>
+}
+
+view Boxes(title: Str, boxes: List<BallotBox>) {
+  <hgroup><h2>{title}</h2><p>{words.verdict(boxes)}</p></hgroup>
+  <ol class="boxes">
+    for box in boxes key box.number {
+      <li class.wet={box.condition == :wet} style.--order={box.number}>
+        <b><span class="sr-only">"Box "</span>"{box.number}"</b>" "<span>{box.condition.name}</span>
+      </li>
+    }
+  </ol>
+}

@@ -1,0 +1,53 @@
+import test_tabs { BrowserTab, becomes_true, css, role, wait }
+import ./helpers { map_color, on_the_bank, pilot_across, readings, unsounded }
+import ./rules/journey { Journey }
+import ./rules/riverbed { River }
+
+with test_tabs
+
+fn box_lines(tab: BrowserTab) -> Text { tab.texts(css(".boxes li")).join(", ") }
+
+fn walk_blindly_across(tab: BrowserTab) {
+  tab.key_down("up")
+  expect becomes_true(90s, () => tab.count(css(".boxes")) == 1)
+  tab.key_up("up")
+}
+
+test "a careful journey earns three stars, which are still there after a reload" {
+  set_time_limit(5m)
+  tab = on_the_bank()
+  var shadow = Journey(River(:amtola, 12))
+  pilot_across(tab, edit shadow)
+  expect tab.is_visible("Arrived at Amtola") and tab.is_visible("Every box is dry.")
+  expect box_lines(tab) == "Box 1 dry, Box 2 dry, Box 3 dry, Box 4 dry, Box 5 dry, Box 6 dry"
+
+  // The square that was 1.0 m deep is 1.3 m now, and water that she never went near is still blank.
+  expect map_color(tab, 12, 10, map: "dialog canvas") == "#cdeedd"
+  tab.click("Start for home")
+  wait(1s)
+  expect tab.is_visible("Home from Amtola")
+  expect tab.is_visible("Each depth includes the river's rise of 0.3 m.")
+  expect map_color(tab, 12, 10) == "#7ccbdc" and map_color(tab, 18, 1) == unsounded
+
+  shadow.start_home()
+  pilot_across(tab, edit shadow)
+  expect tab.is_visible("Home from Amtola in 1:13") and tab.is_visible("0:57 until dark")
+  expect tab.texts(css(".goals li"))
+    == ["Won: Delivered dry", "Won: Brought home dry", "Won: Home before dark"]
+  tab.click("On to Bogoli")
+  expect tab.is_visible("Out to Bogoli") and tab.is_visible("3:30 until dark")
+  tab.reload()
+  expect tab.count(role(:img, "3 of 3 stars")) == 1 and tab.count(role(:img, "0 of 3 stars")) == 3
+}
+
+test "walking blindly through the 2.7 m hole wets the five boxes that hang below that" {
+  set_time_limit(5m)
+  tab = on_the_bank()
+  walk_blindly_across(tab)
+  expect tab.is_visible("Boxes 1, 2, 3, 4 and 5 are wet.")
+  expect box_lines(tab) == "Box 1 wet, Box 2 wet, Box 3 wet, Box 4 wet, Box 5 wet, Box 6 dry"
+  tab.press("escape")
+  tab.press("escape")
+  tab.click("Restart this crossing")
+  expect tab.is_visible("Out to Amtola") and readings(tab)[3] == "6 of 6"
+}
