@@ -6,7 +6,7 @@
   --paper: #fbf3dd;
   --ink: #2c2722;
   --faded: #6b5d48;
-  --secondary: #efe2bf;
+  --secondary: #f3e8ca;
   --alarm: #9c1f33;
   --font-heading: "Iowan Old Style", "Palatino Linotype", Palatino, Georgia, "Liberation Serif", serif;
   --lift: 0 2px 4px rgb(40 25 10 / 0.25), 0 10px 28px rgb(40 25 10 / 0.3);

@@ -83,3 +83,15 @@ test "leaving for the menu ends the journey" {
   hold(tab, "up", 1s)
   expect position(tab) == [10, 17] and tab.is_visible("Set off")
 }
+
+test "night falls when the daylight runs out, and she can still go on" {
+  set_time_limit(3m)
+  tab = on_the_bank()
+  tab.resize(480, 480)
+  by_day = tab.color_at(css(".scene"), 470.0, 200.0)
+  wait(130s)
+  expect tab.texts(role(:timer)) == ["Night has fallen"]
+  expect tab.color_at(css(".scene"), 470.0, 200.0).r < by_day.r / 2
+  hold(tab, "up", 2s)
+  expect position(tab) == [15, 17]
+}

@@ -60,8 +60,8 @@ fn beside_menu(screen: Vector) -> Camera {
     return Camera { center: at(14.0, 16.5 + screen.y * 0.36 / 24.0), scale: 24.0, screen }
   }
 
-  scale = max((screen.x - 470.0) / 48.0, screen.y / 46.0)
-  Camera { center: at(3.5 + (screen.x / 2.0 - 470.0) / scale, 14.5), scale, screen }
+  scale = max((screen.x - 470.0) / 58.0, screen.y / 60.0)
+  Camera { center: at((screen.x / 2.0 - 470.0) / scale, 14.5), scale, screen }
 }
 
 // The scenery's clock, in seconds. It stands still for someone who has asked for less motion.

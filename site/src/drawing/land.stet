@@ -3,6 +3,7 @@ import browser
 import ../rules/grid { reach_meters }
 import ../rules/surface { Surface }
 import ../rules/vector { Vector }
+import ./bridge
 import ./brush { Pen, at, scatter }
 import ./camera { Camera }
 import ./water
@@ -72,8 +73,8 @@ pub fn draw_trees(pen: Pen, surface: Surface, camera: Camera, time: F64) {
   camera.each_cell(3.7, (column, row) => {
     spot = spot_in(column, row, 3.7)
     is_beside_reach = spot.y < -7.5 or spot.y > reach_meters + 2.5
-    is_inland = spot.x < 0.5 or spot.x > surface.width() + 8.0
-    is_on_road = (spot.y + 3.5).abs() < 3.5
+    is_inland = spot.x < -1.5 or spot.x > surface.width() + 8.0
+    is_on_road = (spot.y - bridge.road_y).abs() < 3.5
     if (is_beside_reach or is_inland) and not is_on_road and surface.offshore(spot) < -5.2 {
       draw_tree(pen, spot, scatter(row, column + 3), time)
     }
