@@ -58,6 +58,10 @@ body { margin: 0 }
 .errand p { display: flex; align-items: center; gap: 6px; margin: 0; font-size: 14px; color: var(--faded); font-variant-numeric: tabular-nums }
 .errand .alarm { color: var(--alarm) }
 
+.advice { grid-area: advice; place-self: start center }
+.advice p { margin: 0; padding: 9px 18px; border-radius: 20px; background: rgb(44 39 34 / 0.88); color: #fff8ea; font-size: 16px; text-align: center }
+.advice .urgent { background: var(--alarm); box-shadow: 0 0 0 2px #fff8ea, var(--lift); font-weight: 700 }
+
 .trunk {
   grid-area: trunk;
   align-self: end;

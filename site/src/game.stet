@@ -2,6 +2,7 @@
 import router
 import ./controls
 import ./drawing/effects { Effects }
+import ./mahout { Mahout }
 import ./records
 import ./rules/journey { Journey, longest_tick }
 import ./rules/riverbed { River }
@@ -18,6 +19,7 @@ pub var village = village_in_address()
 pub var river_number = river_in_address()
 pub var journey = Journey(River(village_in_address(), river_in_address()))
 pub var effects = Effects {}
+pub var mahout = Mahout()
 
 // The journey as it was when this crossing began.
 var checkpoint: Journey? = none
@@ -45,6 +47,7 @@ pub fn return_to_menu() { choose(@village, @river_number) }
 
 pub fn begin_crossing() {
   @checkpoint = @journey
+  @mahout = Mahout()
   @effects = Effects {}
   controls.let_go()
   controls.lift_trunk()
@@ -103,10 +106,14 @@ fn advance(seconds: F64) {
   ticks = (seconds / longest_tick).ceil().to_int_clamped(1, 10)
   orders = controls.orders(@journey)
   for _ in 0..ticks {
-    for event in @journey.tick(seconds / F64(ticks), orders) { @effects.show(event, @journey) }
+    for event in @journey.tick(seconds / F64(ticks), orders) {
+      @effects.show(event, @journey)
+      @mahout.notice(event, @journey)
+    }
   }
 
   @effects.advance(seconds, @journey, orders.turn.clamp(-1.0, 1.0))
+  @mahout.look_around(seconds, @journey, orders.is_sweeping)
 }
 
 // A key that's let go in another window is never reported, so the game waits for the player.

@@ -25,9 +25,20 @@ pub view Hud() {
         <Icon name={icons.pause}/>
       </button>
     </header>
+    <Advice/>
     <LoadPanel/>
     <TrunkButton/>
     <MapPanel/>
+  </div>
+}
+
+view Advice() {
+  live remark = game.mahout.remark
+
+  <div class="advice" role="status">
+    if game.screen == :playing and @remark.urgency != :quiet {
+      <p class.urgent={@remark.urgency != :hint}>{@remark.text}</p>
+    }
   </div>
 }
 

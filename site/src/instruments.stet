@@ -23,7 +23,7 @@ pub view LoadPanel() {
     <dl>
       <div><dt>"Depth"</dt><dd>"{in_meters(@depth)} m"</dd></div>
       <div><dt>"Weight on feet"</dt><dd>"{footing.weight_on_feet(@depth)}%"</dd></div>
-      <div class.alarm={@sliding >= 0.25}>
+      <div class.alarm={@sliding >= footing.worrying_slide}>
         <dt>"Sliding"</dt><dd>"{@sliding.to_fixed(1)} m/s"</dd>
       </div>
       <div class.alarm={@dry_count < load.box_count}>

@@ -10,6 +10,9 @@ const firm_weight = 80
 // Facing straight into the current, she feels this share of the push that she'd feel broadside.
 const head_on_share = 0.4
 
+// A slide this fast takes her across a square in a few seconds.
+pub const worrying_slide = 0.25
+
 pub type Percent = Int where 0 <= it <= 100
 
 // Her legs displace little water and her belly a lot, so the lift grows with the depth's square.
