@@ -7,12 +7,14 @@ import ./menu { Menu }
 import ./pause { PauseDialog }
 import ./report { HomeReport, VillageReport }
 import ./river_view { RiverView }
+import ./sounds
 
-type Shortcut = sweep | pause
+type Shortcut = sweep | pause | mute
 
 const commands = [
   Command { id: Shortcut.sweep, label: "Lower or lift her trunk", keys: "space" },
   Command { id: Shortcut.pause, label: "Pause", keys: "escape" },
+  Command { id: Shortcut.mute, label: "Mute", keys: "m" },
 ]
 
 var listener = shortcuts.Listener()
@@ -24,6 +26,7 @@ fn press_key(event: KeyEvent) {
     some(_) if event.repeat => return
     some(:sweep) => controls.toggle_sweeping()
     some(:pause) => game.pause()
+    some(:mute) => sounds.toggle_muting()
   }
 }
 

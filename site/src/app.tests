@@ -95,3 +95,15 @@ test "night falls when the daylight runs out, and she can still go on" {
   hold(tab, "up", 2s)
   expect position(tab) == [15, 17]
 }
+
+test "muting is remembered, and Space still works her trunk after a click on Mute" {
+  tab = on_the_bank()
+  tab.click("Mute")
+  tab.press("space")
+  expect tab.is_visible("Lift her trunk")
+  tab.reload()
+  tab.click("Set off")
+  expect tab.attribute("Mute", "aria-pressed") == "true"
+  tab.press("m")
+  expect tab.attribute("Mute", "aria-pressed") == "false"
+}

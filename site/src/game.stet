@@ -8,6 +8,7 @@ import ./rules/journey { Journey, longest_tick }
 import ./rules/riverbed { River }
 import ./rules/stars
 import ./rules/village { RiverNumber, Village, first_river }
+import ./sounds
 
 // A hidden tab gets no frames, so a longer gap than this counts as this many milliseconds.
 const longest_frame = 100.0
@@ -109,6 +110,7 @@ fn advance(seconds: F64) {
     for event in @journey.tick(seconds / F64(ticks), orders) {
       @effects.show(event, @journey)
       @mahout.notice(event, @journey)
+      sounds.play(event, @journey)
     }
   }
 

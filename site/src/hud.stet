@@ -3,6 +3,7 @@ import icons { Icon }
 import ./controls
 import ./game
 import ./instruments { LoadPanel, MapPanel }
+import ./sounds
 import ./words
 
 pub view Hud() {
@@ -15,6 +16,16 @@ pub view Hud() {
           {words.daylight(game.journey.daylight_left())}
         </p>
       </hgroup>
+      <button
+        class="icon"
+        aria-label="Mute"
+        aria-pressed={sounds.is_muted}
+        data-tip="Mute"
+        data-tip-keys="M"
+        on.click={sounds.toggle_muting()}
+      >
+        <Icon name={if sounds.is_muted { icons.volume_x } else { icons.volume_2 }}/>
+      </button>
       <button
         class="icon"
         aria-label="Pause"
