@@ -6,7 +6,7 @@
   --paper: #fbf3dd;
   --ink: #2c2722;
   --faded: #6b5d48;
-  --secondary: #f3e8ca;
+  --secondary: light-dark(#f3e8ca, #2c2722);
   --alarm: #9c1f33;
   --font-heading: "Iowan Old Style", "Palatino Linotype", Palatino, Georgia, "Liberation Serif", serif;
   --lift: 0 2px 4px rgb(40 25 10 / 0.25), 0 10px 28px rgb(40 25 10 / 0.3);
@@ -37,7 +37,13 @@ body { margin: 0 }
 .load canvas { width: 238px; aspect-ratio: 280 / 190 }
 .load dl { display: grid; align-content: space-between; margin: 0; min-width: 92px }
 .load dt { font-size: 11px; line-height: 1.2; color: var(--faded) }
-.load dd { margin: 0; font-size: 17px; line-height: 1.2; font-weight: 700; font-variant-numeric: tabular-nums }
+.load dd {
+  margin: 0;
+  font-size: 17px;
+  line-height: 1.2;
+  font-weight: 700;
+  font-variant-numeric: tabular-nums;
+}
 .load .alarm dd { color: var(--alarm) }
 
 .chart { grid-area: chart; place-self: end }
@@ -45,22 +51,68 @@ body { margin: 0 }
 
 .river-map { margin: 0 }
 .river-map canvas { display: block; width: 100%; border-radius: 8px }
-.river-map figcaption { margin-top: 6px; font-size: 11px; line-height: 1.4; color: var(--faded); text-align: center }
+.river-map figcaption {
+  margin-top: 6px;
+  font-size: 11px;
+  line-height: 1.4;
+  color: var(--faded);
+  text-align: center;
+}
 .river-map p { margin: 0 }
-.legend { display: flex; flex-wrap: wrap; justify-content: center; gap: 0 8px; margin: 0; padding: 0; list-style: none }
+.legend {
+  display: flex;
+  flex-wrap: wrap;
+  justify-content: center;
+  gap: 0 8px;
+  margin: 0;
+  padding: 0;
+  list-style: none;
+}
 .legend li { display: flex; align-items: center; gap: 3px; margin: 0 }
-.legend i { width: 10px; height: 10px; border-radius: 3px; box-shadow: inset 0 0 0 1px rgb(0 0 0 / 0.2) }
+.legend i {
+  width: 10px;
+  height: 10px;
+  border-radius: 3px;
+  box-shadow: inset 0 0 0 1px rgb(0 0 0 / 0.2);
+}
 
 .hud > header { grid-area: bar; display: flex; align-items: start; gap: 8px }
-.hud > header button { width: 44px; height: 44px; border: 0; border-radius: 14px; background: var(--paper); box-shadow: var(--lift) }
+.hud > header button {
+  width: 44px;
+  height: 44px;
+  border: 0;
+  border-radius: 14px;
+  background: var(--paper);
+  box-shadow: var(--lift);
+}
 .errand { margin: 0 auto 0 0; padding: 8px 14px }
 .errand h1 { margin: 0; font-size: 21px; line-height: 1.2 }
-.errand p { display: flex; align-items: center; gap: 6px; margin: 0; font-size: 14px; color: var(--faded); font-variant-numeric: tabular-nums }
+.errand p {
+  display: flex;
+  align-items: center;
+  gap: 6px;
+  margin: 0;
+  font-size: 14px;
+  color: var(--faded);
+  font-variant-numeric: tabular-nums;
+}
 .errand .alarm { color: var(--alarm) }
 
 .advice { grid-area: advice; place-self: start center }
-.advice p { margin: 0; padding: 9px 18px; border-radius: 20px; background: rgb(44 39 34 / 0.88); color: #fff8ea; font-size: 16px; text-align: center }
-.advice .urgent { background: var(--alarm); box-shadow: 0 0 0 2px #fff8ea, var(--lift); font-weight: 700 }
+.advice p {
+  margin: 0;
+  padding: 9px 18px;
+  border-radius: 20px;
+  background: rgb(44 39 34 / 0.88);
+  color: #fff8ea;
+  font-size: 16px;
+  text-align: center;
+}
+.advice .urgent {
+  background: var(--alarm);
+  box-shadow: 0 0 0 2px #fff8ea, var(--lift);
+  font-weight: 700;
+}
 
 .trunk {
   grid-area: trunk;
@@ -90,16 +142,38 @@ body { margin: 0 }
   padding: 28px;
   overflow-y: auto;
 }
-.menu h1 { margin: 0 0 12px; font-size: 64px; line-height: 0.95; letter-spacing: -0.02em; color: #a63a22 }
-.menu h1 span { display: block; margin-top: 4px; font-size: 36px; font-style: italic; font-weight: 400; color: var(--ink) }
+.menu h1 {
+  margin: 0 0 12px;
+  font-size: 64px;
+  line-height: 0.95;
+  letter-spacing: -0.02em;
+  color: #a63a22;
+}
+.menu h1 span {
+  display: block;
+  margin-top: 4px;
+  font-size: 36px;
+  font-style: italic;
+  font-weight: 400;
+  color: var(--ink);
+}
 .menu hgroup p { font-size: 15px; line-height: 1.5; color: var(--ink) }
 .menu p { margin: 0 }
 
 .villages { display: grid; gap: 6px; margin: 0; padding: 0; border: 0 }
-.village { display: flex; align-items: center; gap: 12px; margin: 0; padding: 8px 12px; border: 2px solid #e8dab6; border-radius: 10px; cursor: pointer }
+.village {
+  display: flex;
+  align-items: center;
+  gap: 12px;
+  margin: 0;
+  padding: 8px 12px;
+  border: 2px solid #e8dab6;
+  border-radius: 10px;
+  cursor: pointer;
+}
 .village:hover { border-color: #d3bd8a }
 .village:has(:checked) { border-color: var(--primary); background: #fffaf0 }
-.village .stars { display: flex; margin-left: auto; font-size: 18px }
+.village .stars { display: flex; margin-left: auto; font-size: 18px; line-height: 0 }
 .village strong { display: block; font: 700 18px / 1.2 var(--font-heading) }
 .village small { color: var(--faded) }
 
@@ -110,12 +184,26 @@ body { margin: 0 }
 .river-choice .primary { flex: 1; font-size: 17px; font-weight: 700 }
 
 .keys { font-size: 13px; color: var(--faded) }
-.keys ul { display: flex; flex-wrap: wrap; gap: 4px 14px; margin: 0 0 6px; padding: 0; list-style: none }
+.keys ul {
+  display: flex;
+  flex-wrap: wrap;
+  gap: 4px 14px;
+  margin: 0 0 6px;
+  padding: 0;
+  list-style: none;
+}
 .keys li { display: flex; align-items: center; gap: 4px; margin: 0 }
 .keys p { margin: 0 }
 
 /* The pause and the reports */
-dialog.sheet { width: min(640px, 100vw - 20px); max-width: none; background: var(--paper); color: var(--ink); border: 0; border-radius: 16px }
+dialog.sheet {
+  width: min(640px, 100vw - 20px);
+  max-width: none;
+  background: var(--paper);
+  color: var(--ink);
+  border: 0;
+  border-radius: 16px;
+}
 dialog.sheet::backdrop { background: rgb(30 20 10 / 0.35); backdrop-filter: none }
 .sheet .stack { --gap: 14px }
 .sheet h2 { margin: 0; font: 700 30px / 1.15 var(--font-heading); color: #a63a22 }
@@ -124,7 +212,14 @@ dialog.sheet::backdrop { background: rgb(30 20 10 / 0.35); backdrop-filter: none
 .sheet footer { display: flex; flex-wrap: wrap; justify-content: end; gap: 8px }
 .lessons { margin: 0; padding-left: 18px; font-size: 14px }
 
-.boxes { display: grid; grid-template-columns: repeat(6, 1fr); gap: 8px; margin: 0; padding: 0; list-style: none }
+.boxes {
+  display: grid;
+  grid-template-columns: repeat(6, 1fr);
+  gap: 8px;
+  margin: 0;
+  padding: 0;
+  list-style: none;
+}
 .boxes li {
   position: relative;
   display: grid;
@@ -137,21 +232,107 @@ dialog.sheet::backdrop { background: rgb(30 20 10 / 0.35); backdrop-filter: none
   animation: stamp 0.3s calc(var(--order) * 0.12s) backwards;
 }
 /* The slot in the lid. */
-.boxes li::before { content: ""; position: absolute; top: 8px; width: 40%; height: 4px; border-radius: 2px; background: currentColor }
+.boxes li::before {
+  content: "";
+  position: absolute;
+  top: 8px;
+  width: 40%;
+  height: 4px;
+  border-radius: 2px;
+  background: currentColor;
+}
 .boxes b { font-size: 28px; line-height: 1.1 }
-.boxes li > span { font-size: 12px; font-weight: 700; letter-spacing: 0.1em; text-transform: uppercase; color: #23683c }
+.boxes li > span {
+  font-size: 12px;
+  font-weight: 700;
+  letter-spacing: 0.1em;
+  text-transform: uppercase;
+  color: #23683c;
+}
 .boxes .wet { background: #3d566b; color: #e2eff8 }
 .boxes .wet > span { color: inherit }
 
 @keyframes stamp { from { opacity: 0; scale: 1.4 } }
 @media (prefers-reduced-motion: reduce) { .boxes li { animation: none } }
 
-.forecast { display: flex; align-items: center; gap: 12px; margin: 0; padding: 10px 14px; border-radius: 10px; background: #dcebe6 }
+.forecast {
+  display: flex;
+  align-items: center;
+  gap: 12px;
+  margin: 0;
+  padding: 10px 14px;
+  border-radius: 10px;
+  background: #dcebe6;
+}
 .forecast svg { flex: none; width: 28px; height: 28px }
 
-.goals { display: grid; grid-template-columns: repeat(3, 1fr); gap: 8px; margin: 0; padding: 0; list-style: none }
-.goals li { display: grid; justify-items: center; align-content: start; gap: 2px; margin: 0; text-align: center; color: var(--faded) }
+.goals {
+  display: grid;
+  grid-template-columns: repeat(3, 1fr);
+  gap: 8px;
+  margin: 0;
+  padding: 0;
+  list-style: none;
+}
+.goals li {
+  display: grid;
+  justify-items: center;
+  align-content: start;
+  gap: 2px;
+  margin: 0;
+  text-align: center;
+  color: var(--faded);
+}
 .goals .earned { color: var(--ink); font-weight: 700 }
 .goals svg { width: 36px; height: 36px }
 :is(.goals, .stars) svg { color: #c4b28a }
 :is(.goals, .stars) .earned svg { color: #b57d0c; fill: #f2b937 }
+
+/* On a small screen the instruments shrink, to leave the river in view. */
+@media (max-width: 940px), (max-height: 520px) {
+  .hud { gap: 8px; padding: 8px }
+  .hud .panel { padding: 6px }
+  .hud .errand { padding: 5px 12px }
+  .errand h1 { font-size: 17px }
+  .advice p { padding: 6px 14px; font-size: 14px }
+  .load { gap: 8px }
+  .load canvas { width: 150px }
+  .load dl { grid-template-columns: auto auto; align-content: space-around; gap: 0 8px }
+  .load dd { font-size: 15px; white-space: nowrap }
+  .chart .river-map { width: clamp(130px, var(--meters-across) * 2.6px, 28vw) }
+  .chart figcaption { display: none }
+  .trunk { width: 170px }
+}
+
+@media (max-width: 759px) {
+  .hud {
+    grid-template: "bar bar" auto "advice advice" 1fr "chart trunk" auto "load load" auto / 1fr auto;
+  }
+  .chart { justify-self: start }
+  .chart .river-map { width: clamp(120px, var(--meters-across) * 2.6px, 100vw - 208px) }
+  .load { justify-self: stretch; max-width: 420px }
+  .load dl { flex: 1 }
+
+  .menu { inset: auto 8px 8px; translate: none; width: auto; gap: 12px; padding: 18px }
+  .menu h1 { margin-bottom: 8px; font-size: 42px }
+  .menu h1 span { display: inline; font-size: 24px }
+  .menu hgroup p { font-size: 14px; line-height: 1.4 }
+  .village { padding: 4px 10px }
+  .village strong { font-size: 16px }
+
+  .sheet h2 { font-size: 24px }
+  .sheet footer button { flex: auto }
+  .boxes { gap: 4px }
+}
+
+/* A short screen has no height to spare for a second row of instruments. */
+@media (max-width: 759px) and (max-height: 420px) {
+  .hud {
+    grid-template: "bar bar bar" auto "advice advice advice" 1fr "load chart trunk" auto / auto 1fr auto;
+  }
+  .load canvas { display: none }
+}
+
+@media (hover: none) {
+  .keys ul { display: none }
+}

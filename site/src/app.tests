@@ -107,3 +107,17 @@ test "muting is remembered, and Space still works her trunk after a click on Mut
   tab.press("m")
   expect tab.attribute("Mute", "aria-pressed") == "false"
 }
+
+test "on a phone the controls are on the screen, and none covers another" {
+  (width, height) = each((360, 640), (844, 390), (667, 375))
+  tab = open_tab("/?village=meghpara")
+  tab.resize(width, height)
+  tab.click("Set off")
+  wait(300ms)
+  boxes = tab.bounding_boxes(css(".hud .panel, .hud button"))
+  expect boxes.size == 6
+  for i, box in boxes {
+    expect box.x >= 0.0 and box.x + box.width <= F64(width) and box.y + box.height <= F64(height)
+    expect not boxes[..i].any(other => other.overlaps(box))
+  }
+}

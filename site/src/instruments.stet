@@ -70,7 +70,8 @@ pub view RiverMap() {
 fn animate_map(canvas: HTMLCanvasElement) {
   pen = canvas.get_context("2d") else return
   loop {
-    map.draw(pen, game.journey)
+    // It's drawn at twice the size that it's shown, which is sharp on any screen.
+    map.draw(pen, game.journey, 2.0 * F64(max(canvas.client_width, 120)))
     await sleep(100ms)
   }
 }

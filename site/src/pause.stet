@@ -34,6 +34,6 @@ pub view Keys() {
       <li><KeyCaps keys="left"/><KeyCaps keys="right"/>"turn"</li>
       <li><KeyCaps keys="space"/>"lower or lift her trunk"</li>
     </ul>
-    <p>"You can also press and hold where she should go."</p>
+    <p>"To lead her by mouse or finger, press and hold where she should go."</p>
   </div>
 }

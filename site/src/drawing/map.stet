@@ -11,13 +11,12 @@ import ./water
 
 // This much of each bank is left off.
 const margin_meters = 6.0
-const pixels_per_meter = 14.0
 
 pub fn meters_across(surface: Surface) -> F64 { surface.width() - 2.0 * margin_meters }
 
-pub fn draw(pen: Pen, journey: Journey) {
+pub fn draw(pen: Pen, journey: Journey, pixels_across: F64) {
   size = at(meters_across(journey.surface), reach_meters)
-  brush.fit(pen, size, pixels_per_meter)
+  brush.fit(pen, size, pixels_across / size.x)
   brush.slab(pen, size / 2.0, size.x, size.y, "#f3e7c9")
   pen.translate(-margin_meters, 0)
   for channel in journey.surface.channels {
