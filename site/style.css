@@ -300,7 +300,8 @@ dialog.sheet::backdrop { background: rgb(30 20 10 / 0.35); backdrop-filter: none
   .load dl { grid-template-columns: auto auto; align-content: space-around; gap: 0 8px }
   .load dd { font-size: 15px; white-space: nowrap }
   .chart .river-map { width: clamp(130px, var(--meters-across) * 2.6px, 28vw) }
-  .chart figcaption { display: none }
+  .chart .legend { display: none }
+  .chart figcaption { margin: 0 }
   .trunk { width: 170px }
 }
 

@@ -121,3 +121,19 @@ test "on a phone the controls are on the screen, and none covers another" {
     expect not boxes[..i].any(other => other.overlaps(box))
   }
 }
+
+test "the game pauses when the player goes to another tab" {
+  tab = on_the_bank()
+  tab.key_down("up")
+  tab.hide()
+  wait(10s)
+  tab.show()
+  tab.click("Carry on")
+  wait(1500ms)
+  expect position(tab) == [10, 17] and tab.is_visible("2:08 until dark")
+}
+
+test "no run of stray clicks and keys breaks the page" {
+  set_time_limit(3m)
+  on_the_bank().run_random_steps(60)
+}

@@ -61,7 +61,7 @@ pub view RiverMap() {
         }
       </ul>
       if @rise > 0 {
-        <p>"Each depth includes the river's rise of {in_meters(@rise)} m."</p>
+        <p>"Depths include the {in_meters(@rise)} m rise."</p>
       }
     </figcaption>
   </figure>

@@ -38,3 +38,19 @@ test "the map gains the squares that her trunk sweeps, and no others" {
   expect map_color(tab, 17, 11) == "#9c1f33" and map_color(tab, 16, 12) == "#2a6fb5"
   expect map_color(tab, 19, 11) == unsounded and map_color(tab, 15, 15) == unsounded
 }
+
+test "a hole shows in the river only once she has felt it" {
+  tab = on_the_bank()
+  hold(tab, "up", 5200ms)
+  wait(2s)
+
+  // The camera is now centered 2.5 m ahead of her, just by the 2.1 m square.
+  before = tab.color_at(css(".scene"), 462.0, 340.0)
+  tab.press("space")
+  wait(3s)
+  tab.press("space")
+  wait(2s)
+  after = tab.color_at(css(".scene"), 462.0, 340.0)
+  expect before.g > before.b + 30 and before.g > 95
+  expect after.r > 140 and after.g < 70
+}

@@ -1,5 +1,5 @@
 import test_tabs { BrowserTab, becomes_true, css, role, wait }
-import ./helpers { map_color, on_the_bank, pilot_across, readings, unsounded }
+import ./helpers { hold, map_color, on_the_bank, pilot_across, readings, unsounded }
 import ./rules/journey { Journey }
 import ./rules/riverbed { River }
 
@@ -26,7 +26,7 @@ test "a careful journey earns three stars, which are still there after a reload"
   tab.click("Start for home")
   wait(1s)
   expect tab.is_visible("Home from Amtola")
-  expect tab.is_visible("Each depth includes the river's rise of 0.3 m.")
+  expect tab.is_visible("Depths include the 0.3 m rise.")
   expect map_color(tab, 12, 10) == "#7ccbdc" and map_color(tab, 18, 1) == unsounded
 
   shadow.start_home()
@@ -50,4 +50,26 @@ test "walking blindly through the 2.7 m hole wets the five boxes that hang below
   tab.press("escape")
   tab.click("Restart this crossing")
   expect tab.is_visible("Out to Amtola") and readings(tab)[3] == "6 of 6"
+}
+
+test "a poor journey is reported as it was, and leaves a better record standing" {
+  set_time_limit(5m)
+  tab = on_the_bank()
+  tab.store(:local, "ballots-across-the-river.records", `{"stars":{"amtola":2}}`)
+  walk_blindly_across(tab)
+  tab.click("Start for home")
+
+  // Restarting the way home keeps the flood, the map and the ducking from the way out.
+  hold(tab, "up", 1s)
+  tab.press("escape")
+  tab.click("Restart this crossing")
+  expect tab.is_visible("Home from Amtola") and readings(tab)[3] == "1 of 6"
+
+  hold(tab, "right", 300ms)
+  walk_blindly_across(tab)
+  expect tab.is_visible("Every box is wet.")
+  expect tab.texts(css(".goals li"))
+    == ["Missed: Delivered dry", "Missed: Brought home dry", "Won: Home before dark"]
+  tab.click("Choose a river")
+  expect tab.count(role(:img, "2 of 3 stars")) == 1
 }
