@@ -73,7 +73,7 @@ pub fn Journey.sliding_speed(self) -> F64 {
 
 // She turns round where she came ashore. It does nothing unless she's at the village.
 pub fn Journey.start_home(edit self) {
-  claim @wader.has_same_bed(old @wader) and identical(@wader.soundings, old @wader.soundings)
+  claim keeps_faith(old @wader, @wader) and identical(@wader.soundings, old @wader.soundings)
   claim if old @stage == :at_village {
     @stage == :homeward and @wader.rise > old @wader.rise
   } else {
