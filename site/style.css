@@ -314,16 +314,20 @@ dialog.sheet::backdrop { background: rgb(30 20 10 / 0.35); backdrop-filter: none
   .load { justify-self: stretch; max-width: 420px }
   .load dl { flex: 1 }
 
-  .menu { inset: auto 8px 8px; translate: none; width: auto; gap: 12px; padding: 18px }
+  .menu { inset: auto 8px 8px; translate: none; width: auto }
+
+  .sheet h2 { font-size: 24px }
+  .sheet footer button { flex: auto }
+  .boxes { gap: 4px }
+}
+
+@media (max-width: 759px), (max-height: 730px) {
+  .menu { gap: 12px; padding: 18px }
   .menu h1 { margin-bottom: 8px; font-size: 42px }
   .menu h1 span { display: inline; font-size: 24px }
   .menu hgroup p { font-size: 14px; line-height: 1.4 }
   .village { padding: 4px 10px }
   .village strong { font-size: 16px }
-
-  .sheet h2 { font-size: 24px }
-  .sheet footer button { flex: auto }
-  .boxes { gap: 4px }
 }
 
 /* A short screen has no height to spare for a second row of instruments. */

@@ -137,3 +137,10 @@ test "no run of stray clicks and keys breaks the page" {
   set_time_limit(3m)
   on_the_bank().run_random_steps(60)
 }
+
+test "the menu's instructions fit on a small laptop" {
+  tab = open_tab("/")
+  tab.resize(1366, each(650, 731))
+  (menu, keys) = (tab.bounding_box(css(".menu")), tab.bounding_box(css(".keys")))
+  expect menu.y >= 0.0 and keys.y + keys.height <= menu.y + menu.height
+}

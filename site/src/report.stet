@@ -8,6 +8,7 @@ import ./rules/load { BallotBox }
 import ./rules/stars { Star }
 import ./words
 
+// Escape does nothing here, since the player has to choose which way to go.
 pub view VillageReport() {
   <AlertDialog class="sheet" aria-label="Report" on.close={}>
     <div class="stack">
@@ -32,6 +33,8 @@ pub view VillageReport() {
 }
 
 pub view HomeReport() {
+  is_last = game.village.next() is none
+
   <AlertDialog class="sheet" aria-label="Report" on.close={game.return_to_menu()}>
     <div class="stack">
       <Boxes
@@ -53,7 +56,14 @@ pub view HomeReport() {
       </ul>
       <footer>
         <button type="button" on.click={game.retry_crossing()}>"Restart this crossing"</button>
-        <button type="button" on.click={game.return_to_menu()}>"Choose a river"</button>
+        <button
+          type="button"
+          class.primary={is_last}
+          autofocus={is_last}
+          on.click={game.return_to_menu()}
+        >
+          "Choose a river"
+        </button>
         if game.village.next() is some(next) {
           <button type="button" class="primary" autofocus on.click={game.go_on_to(next)}>
             "On to {next.title}"

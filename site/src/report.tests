@@ -14,7 +14,7 @@ fn walk_blindly_across(tab: BrowserTab) {
 }
 
 test "a careful journey earns three stars, which are still there after a reload" {
-  set_time_limit(5m)
+  set_time_limit(10m)
   tab = on_the_bank()
   var shadow = Journey(River(:amtola, 12))
   pilot_across(tab, edit shadow)

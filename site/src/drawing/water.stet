@@ -20,7 +20,9 @@ pub fn draw(pen: Pen, surface: Surface, flood: F64, camera: Camera, time: F64) {
     pen.fill_style = mud(pen, channel, flood)
     pen.fill()
     brush.stroke(pen, 0.13, "rgb(255 246 220 / 0.55)")
-    flow = time * F64(surface.village.current) / 100.0
+
+    // Each channel has a head start of its own, so that no two look alike.
+    flow = time * F64(surface.village.current) / 100.0 + 7.0 * channel.middle
     draw_silt(pen, channel, camera, flow)
     draw_ripples(pen, channel, camera, flow)
     draw_hyacinths(pen, channel, camera, flow, if flood > 0.0 { 12 } else { 5 })
