@@ -1,12 +1,12 @@
 // The page's tests play Amtola's first river. She sets off along row 11 of its bed, whose depths
 // from column 10 to column 23 are 0.4, 1.0, 1.0, 1.0, 1.1, 1.0, 1.4, 2.1, 2.7, 2.4, 2.4, 2.1, 1.4
 // and 0.8 m.
-import test_tabs { BrowserTab, css, open_tab, wait }
+import test_tabs { BrowserTab, becomes_true, css, open_tab, wait }
 import ./rules/journey { Journey, Orders }
 import ./rules/pilot { Pilot, advance_a_tenth }
 
-pub fn on_the_bank() -> BrowserTab {
-  tab = open_tab("/")
+pub fn on_the_bank(address: Str = "/") -> BrowserTab {
+  tab = open_tab(address)
   tab.resize(900, 600)
   tab.set_frame_rate(10)
   tab.click("Set off")
@@ -24,6 +24,12 @@ pub fn hold(tab: BrowserTab, key: Str, time: Duration) {
   wait(time)
   tab.key_up(key)
   wait(1s)
+}
+
+pub fn walk_blindly_across(tab: BrowserTab) {
+  tab.key_down("up")
+  expect becomes_true(90s, () => tab.count(css(".boxes")) == 1)
+  tab.key_up("up")
 }
 
 // The depth, her weight on her feet, how fast she's sliding and how many boxes are dry.

@@ -1,17 +1,11 @@
-import test_tabs { BrowserTab, becomes_true, css, role, wait }
-import ./helpers { hold, map_color, on_the_bank, pilot_across, readings, unsounded }
+import test_tabs { BrowserTab, css, role, wait }
+import ./helpers { hold, map_color, on_the_bank, pilot_across, readings, unsounded, walk_blindly_across }
 import ./rules/journey { Journey }
 import ./rules/riverbed { River }
 
 with test_tabs
 
 fn box_lines(tab: BrowserTab) -> Text { tab.texts(css(".boxes li")).join(", ") }
-
-fn walk_blindly_across(tab: BrowserTab) {
-  tab.key_down("up")
-  expect becomes_true(90s, () => tab.count(css(".boxes")) == 1)
-  tab.key_up("up")
-}
 
 test "a careful journey earns three stars, which are still there after a reload" {
   set_time_limit(10m)
