@@ -31,13 +31,21 @@ pub fn Bed.level(self, square: Square) -> Level { @levels[square.column * row_co
 pub data River { surface: Surface, bed: Bed }
 
 pub fn River.new(village: Village, number: RiverNumber) -> River {
-  var rng = random.stream(number, Int(village))
-  surface = Surface(village, edit rng)
-  var ridges = List<Ridge>()
-  for channel in surface.channels { ridges.append(ridges_across(channel, village, edit rng)) }
-  phase = rng.float() * tau
+  Layout { surface, crossings, phase } = Layout(village, number)
+  ridges = crossings.flat_map(it => [it.ford, it.shortcut, it.spur])
   bed = Bed.of(square => level_at(square.center(), surface, ridges, phase))
   River { surface, bed }
+}
+
+// All that a river's number decides. There's a crossing for each channel.
+type Layout { surface: Surface, crossings: List<Crossing>, phase: F64 }
+type Crossing { ford: Ridge, shortcut: Ridge, spur: Ridge }
+
+fn Layout.new(village: Village, number: RiverNumber) -> Layout {
+  var rng = random.stream(number, Int(village))
+  surface = Surface(village, edit rng)
+  crossings = surface.channels.map(channel => ridges_across(channel, village, edit rng))
+  Layout { surface, crossings, phase: rng.float() * tau }
 }
 
 type Ridge { path: List<Vector>, width: F64, crest: F64 }
@@ -51,7 +59,7 @@ fn Ridge.level_at(self, point: Vector) -> F64 {
   @crest + ridge_slope * max(nearest - @width / 2.0, 0.0)
 }
 
-fn ridges_across(channel: Channel, village: Village, edit rng: Rng) -> List<Ridge> {
+fn ridges_across(channel: Channel, village: Village, edit rng: Rng) -> Crossing {
   start = ridge_margin + rng.float() * (reach_meters - 2.0 * ridge_margin)
 
   // The ford has a dogleg, and the other ridges keep to the half of the reach that it began
@@ -62,11 +70,11 @@ fn ridges_across(channel: Channel, village: Village, edit rng: Rng) -> List<Ridg
   ford = path_across(channel, [start, start, start + dogleg, start + dogleg * rng.float()])
   shortcut = path_across(channel, [far_side, far_side, far_side - 2.0 * rng.float(), far_side])
   spur = path_across(channel, [start + away * 10.0; 4])[..2].list()
-  [
-    Ridge { path: ford, width: village.ford_width, crest: F64(wading_limit - village.rise) },
-    Ridge { path: shortcut, width: 2.8, crest: F64(wading_limit) },
-    Ridge { path: spur, width: 3.0, crest: 11.0 },
-  ]
+  Crossing {
+    ford: Ridge { path: ford, width: village.ford_width, crest: F64(wading_limit - village.rise) },
+    shortcut: Ridge { path: shortcut, width: 2.8, crest: F64(wading_limit) },
+    spur: Ridge { path: spur, width: 3.0, crest: 11.0 },
+  }
 }
 
 // A path from shore to shore, which turns at evenly spaced points that are this far downstream.

@@ -4,17 +4,28 @@ import ./grid { Column, Row, square_at }
 import ./surface { landing_meters }
 import ./village { last_river }
 
-// Floods outward from the home bank, over every square that she'd agree to step on.
-fn can_be_waded(river: River, rise: Rise) -> Bool {
-  goal = square_at(Vector { x: river.surface.width() }).column
-  var seen = Set<Square>(), waiting: List<Square> = [Square { column: 0, row: 0 }]
+// The numbers of a village's rivers that break a rule. It tries every one that a player can choose.
+fn rivers_breaking(village: Village, rule: fn(River, Layout) -> Bool) -> List<Int> {
+  List
+    .filled_by(last_river, index => index + 1)
+    .filter(number => not rule(River(village, number), Layout(village, number)))
+}
+
+fn is_wadable(river: River, square: Square, rise: Rise) -> Bool {
+  not is_too_deep(depth_over(river.bed.level(square), rise))
+}
+
+// Whether open squares lead, side by side, from one distance across the river to a farther one.
+fn has_way(from: F64, to: F64, is_open: fn(Square) -> Bool) -> Bool {
+  (first, goal) = (square_at(Vector { x: from }).column, square_at(Vector { x: to }).column)
+  var seen = Set<Square>(), waiting: List<Square> = [Square { column: first, row: 0 }]
   while waiting.pop() is some(square) {
     if square.column == goal { return true }
     for (across, down) in [(-1, 0), (0, 1), (0, -1), (1, 0)] {
       column = Column.of(square.column + across) else continue
       row = Row.of(square.row + down) else continue
       next = Square { column, row }
-      if seen.has(next) or is_too_deep(depth_over(river.bed.level(next), rise)) { continue }
+      if column < first or seen.has(next) or not is_open(next) { continue }
       seen.add(next)
       waiting.push(next)
     }
@@ -23,27 +34,71 @@ fn can_be_waded(river: River, rise: Rise) -> Bool {
   false
 }
 
-test "every river has a ford, even in flood" (village: Village, number: RiverNumber) {
-  expect can_be_waded(River(village, number), village.rise)
+// Whether she can wade a channel, from dry land to dry land, within these meters of a ridge's line.
+fn can_follow(river: River, channel: Channel, ridge: Ridge, meters: F64, rise: Rise) -> Bool {
+  has_way(channel.middle - 15.0, channel.middle + 15.0, square => {
+    point = square.center()
+    is_ashore = not (channel.left_shore(point.y) < point.x < channel.right_shore(point.y))
+    is_by_ridge = [0, 1, 2].any(i => {
+      point.distance_to_line(ridge.path[i], ridge.path[i + 1]) <= meters
+    })
+
+    (is_ashore or is_by_ridge) and is_wadable(river, square, rise)
+  })
 }
 
-test "every channel has water that's too deep" (village: Village, number: RiverNumber) {
-  river = River(village, number)
-  for channel in river.surface.channels {
-    column = square_at(Vector { x: channel.middle }).column
-    levels = List.filled_by(row_count, row => river.bed.level(Square { column, row }))
-    expect levels.count(level => level > wading_limit) >= 3
-  }
+test "every river has a ford, even in flood" {
+  set_time_limit(3m)
+  village = each(Village.all)
+  impassable = rivers_breaking(village, (river, _) => {
+    has_way(0.0, river.surface.width(), square => is_wadable(river, square, village.rise))
+  })
+
+  expect impassable == []
 }
 
-test "both landings stay dry in flood" (village: Village, number: RiverNumber) {
-  river = River(village, number)
-  for x in [landing_meters, river.surface.width() - landing_meters] {
-    column = square_at(Vector { x }).column
-    for row in 0..row_count {
-      expect depth_over(river.bed.level(Square { column, row }), village.rise) == 0
+// The way out keeps to the shortcut's top, and the way home may also try its slopes.
+test "every channel has a shortcut that can be waded on the way out, and that the flood drowns" {
+  set_time_limit(5m)
+  village = each(Village.all)
+  without = rivers_breaking(village, (river, layout) => {
+    for i, channel in river.surface.channels {
+      shortcut = layout.crossings[i].shortcut
+      if not can_follow(river, channel, shortcut, 1.4, 0) { return false }
+      if can_follow(river, channel, shortcut, 2.2, village.rise) { return false }
     }
-  }
+
+    true
+  })
+
+  expect without == []
+}
+
+fn depths_down(river: River, x: F64, rise: Rise) -> List<Int> {
+  column = square_at(Vector { x }).column
+  List.filled_by(row_count, row => Int(depth_over(river.bed.level(Square { column, row }), rise)))
+}
+
+test "every channel has water that's too deep" {
+  set_time_limit(3m)
+  too_easy = rivers_breaking(each(Village.all), (river, _) => {
+    river.surface.channels.all(channel => {
+      depths_down(river, channel.middle, 0).count(depth => depth > wading_limit) >= 3
+    })
+  })
+
+  expect too_easy == []
+}
+
+test "both landings of every river stay dry in flood" {
+  set_time_limit(3m)
+  village = each(Village.all)
+  awash = rivers_breaking(village, (river, _) => {
+    landings = [landing_meters, river.surface.width() - landing_meters]
+    landings.all(x => depths_down(river, x, village.rise).max() == 0)
+  })
+
+  expect awash == []
 }
 
 test "a river's number decides its bed" {
