@@ -4,14 +4,12 @@ import ./controls
 import ./drawing/effects { Effects }
 import ./mahout { Mahout }
 import ./records
-import ./rules/journey { Journey, longest_tick }
+import ./rules/frame { Frame }
+import ./rules/journey { Journey }
 import ./rules/riverbed { River }
 import ./rules/stars
 import ./rules/village { RiverNumber, Village, first_river }
 import ./sounds
-
-// A hidden tab gets no frames, so a longer gap than this counts as this many milliseconds.
-const longest_frame = 100.0
 
 pub type Screen = menu | playing | paused | cheering | report
 
@@ -85,7 +83,7 @@ task play {
   var last_frame = await Window.next_frame()
   while @journey.is_under_way() {
     now = await Window.next_frame()
-    advance(min(now - last_frame, longest_frame) / 1000.0)
+    advance(Frame(now - last_frame))
     last_frame = now
   }
 
@@ -103,19 +101,18 @@ task bring_report {
   @screen = :report
 }
 
-fn advance(seconds: F64) {
-  ticks = (seconds / longest_tick).ceil().to_int_clamped(1, 10)
+fn advance(frame: Frame) {
   orders = controls.orders(@journey)
-  for _ in 0..ticks {
-    for event in @journey.tick(seconds / F64(ticks), orders) {
+  for _ in 0..frame.ticks {
+    for event in @journey.tick(frame.tick_seconds, orders) {
       @effects.show(event, @journey)
       @mahout.notice(event, @journey)
       sounds.play(event, @journey)
     }
   }
 
-  @effects.advance(seconds, @journey, orders.turn.clamp(-1.0, 1.0))
-  @mahout.look_around(seconds, @journey, orders.is_sweeping)
+  @effects.advance(frame.seconds(), @journey, orders.turn.clamp(-1.0, 1.0))
+  @mahout.look_around(frame.seconds(), @journey, orders.is_sweeping)
 }
 
 // A key that's let go in another window is never reported, so the game waits for the player.

@@ -1,5 +1,5 @@
-import test_tabs { BrowserTab, wait }
-import ./helpers { hold, on_the_bank, readings, walk_blindly_across }
+import test_tabs { BrowserTab, role, wait }
+import ./helpers { hold, on_the_bank, position, readings, walk_blindly_across }
 import ./rules/depth { in_meters }
 import ./rules/journey { Orders }
 import ./rules/pilot { advance_a_tenth }
@@ -40,4 +40,21 @@ test "going on to the next village keeps the river's number, and the link names 
   wait(1s)
   expect tab.address() == "/?village=bogoli&river=417"
   expect depths_on_page(tab) == depths_in(River(:bogoli, 417))
+}
+
+test "she walks as far, and as much daylight goes, on a fast screen as on a slow one" {
+  tab = on_the_bank()
+  tab.resize(480, 480)
+  tab.set_frame_rate(each(10, 25, 60))
+  hold(tab, "up", 2s)
+  wait(500ms)
+  expect position(tab) == [15, 17] and tab.texts(role(:timer)) == ["2:06 until dark"]
+}
+
+test "a frame that stalls for a second counts as a tenth of one" {
+  tab = on_the_bank()
+  tab.set_frame_rate(1)
+  hold(tab, "up", 20s)
+  wait(14s)
+  expect position(tab) == [15, 17] and tab.texts(role(:timer)) == ["2:06 until dark"]
 }

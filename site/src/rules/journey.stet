@@ -1,6 +1,7 @@
 // A trip to a village and back, moved on a moment at a time by the player's orders.
 import math { pi }
 import ./footing
+import ./frame { longest_tick }
 import ./grid { Square, is_on_grid, reach_meters, square_at }
 import ./load { BallotBox }
 import ./riverbed { River }
@@ -8,9 +9,6 @@ import ./surface { Surface, landing_meters }
 import ./trunk { Trunk }
 import ./vector { Vector }
 import ./wader { Wader, adds_just }
-
-// Time passes in ticks no longer than this, in which she and her trunk move far less than a square.
-pub const longest_tick = 0.02
 
 pub const washout_seconds = 15
 
@@ -87,6 +85,7 @@ pub fn Journey.start_home(edit self) {
 }
 
 pub fn Journey.tick(edit self, seconds: F64, orders: Orders) -> List<Event> {
+  proved require 0.0 <= seconds <= longest_tick
   claim keeps_faith(old @wader, @wader)
   claim if not old @is_under_way() { identical(self, old self) }
 
