@@ -1,5 +1,7 @@
 import test_tabs { BrowserTab, css, role, wait }
-import ./helpers { hold, map_color, on_the_bank, pilot_across, readings, unsounded, walk_blindly_across }
+import ./helpers {
+  hold, map_color, on_the_bank, pilot_across, readings, unsounded, walk_blindly_across,
+}
 import ./rules/journey { Journey }
 import ./rules/riverbed { River }
 

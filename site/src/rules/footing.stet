@@ -1,5 +1,6 @@
 // How the water lifts her, and what the current then does to her. Speeds are in meters a second.
 import ./depth { Depth, is_too_deep }
+import ./vector { Vector }
 
 const floating_depth = 26
 const fastest_walk = 2.6
@@ -35,12 +36,18 @@ pub proof fn deeper_water_never_helps(shallow: Depth, deep: Depth) {
 }
 
 pub fn walking_speed(depth: Depth) -> F64 {
+  claim 0.6 <= result <= 2.61
+
   fastest_walk * (0.25 + 0.75 * F64(weight_on_feet(depth)) / 100.0)
 }
 
 // The current is in centimeters a second.
 pub fn sliding_speed(depth: Depth, current: F64, heading: F64) -> F64 {
-  facing_upstream = max(-heading.sin(), 0.0)
+  proved require 0.0 <= current <= 200.0
+  claim 0.0 <= result <= 2.01
+  claim if depth <= 11 { result == 0.0 }
+
+  facing_upstream = max(-Vector.toward(heading).y, 0.0)
   exposure = 1.0 - (1.0 - head_on_share) * facing_upstream
   current / 100.0 * exposure * F64(slip(depth)) / 100.0
 }

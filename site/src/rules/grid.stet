@@ -24,6 +24,11 @@ pub fn square_at(point: Vector) -> Square {
   }
 }
 
+// The same square, or one that shares a side or a corner with it.
+pub spec fn Square.touches(self, other: Square) -> Bool {
+  (@column - other.column).abs() <= 1 and (@row - other.row).abs() <= 1
+}
+
 pub fn Square.center(self) -> Vector {
   Vector { x: F64(@column) + 0.5, y: F64(@row) + 0.5 } * square_meters
 }

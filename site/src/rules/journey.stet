@@ -25,6 +25,7 @@ pub type Stage = outward | at_village | homeward | home
 
 // `turn` goes from -1, hard left, to 1, and `pace` from -1, backing, to 1.
 pub data Orders { turn: F64 = 0.0, pace: F64 = 0.0, is_sweeping: Bool = false }
+  where turn.is_finite() and pace.is_finite()
 
 pub type Event = sounded(Square) | refused(Square) | soaked | washed_out | arrived
 
@@ -43,6 +44,9 @@ pub type Journey {
   pub readonly at_home: List<BallotBox> = [],
 }
   claim @wader.rise == if @stage is :outward | :at_village { 0 } else { @surface.village.rise }
+  // She's always over the bed, so the square that she's said to be in is really under her.
+  claim is_in_reach(@surface, @wader.position)
+  claim @speed.abs() <= 2.7
   // On arrival, the report is of the boxes as they are.
   claim if @stage == :at_village { load.is_report_of(@at_village, @wader.deepest) }
   claim if @stage == :home { load.is_report_of(@at_home, @wader.deepest) }
@@ -52,6 +56,12 @@ pub fn Journey.new(take river: River) -> Journey {
 
   River { surface, bed } = take river
   Journey { surface, wader: Wader(bed, setting_off_point(surface, :outward)) }
+}
+
+spec fn is_in_reach(surface: Surface, point: Vector) -> Bool {
+  is_on_grid(point)
+    and landing_meters / 2.0 <= point.x <= surface.width() - landing_meters / 2.0
+    and point.y >= edge_meters
 }
 
 fn setting_off_point(surface: Surface, stage: Stage) -> Vector {
@@ -113,11 +123,28 @@ spec fn keeps_faith(before: Wader, after: Wader) -> Bool {
   }
 }
 
+// Her own feet take her no more than 6 cm each way, and into no square that she knows is too deep.
+spec fn is_stride(wader: Wader, to: Vector) -> Bool {
+  is_within_stride(wader.position, to)
+    and every square in [corner_of(wader.position, to), square_at(to)] {
+      square == wader.square or not wader.knows_too_deep(square)
+    }
+}
+
+spec fn is_within_stride(from: Vector, to: Vector) -> Bool {
+  (to.x - from.x).abs() <= 0.06 and (to.y - from.y).abs() <= 0.06
+}
+
+// The square that she's in halfway through a stride.
+spec fn corner_of(from: Vector, to: Vector) -> Square { square_at(Vector { x: to.x, y: from.y }) }
+
 // Her stride is taken across the river and then along it, so she can edge along deep water that she
 // won't enter, and can't squeeze between the corners of two deep squares.
 fn Journey.walk(edit self, seconds: F64, orders: Orders, edit events: List<Event>) {
   require @is_under_way()
+  proved require 0.0 <= seconds <= longest_tick
   claim keeps_faith(old @wader, @wader) and @stage == old @stage
+  claim is_stride(old @wader, @wader.position)
 
   // However she's driven, her own feet never take her into water that the map shows as too deep.
   claim @wader.square == old @wader.square or not (old @wader).knows_too_deep(@wader.square)
@@ -125,7 +152,7 @@ fn Journey.walk(edit self, seconds: F64, orders: Orders, edit events: List<Event
   @heading += orders.turn.clamp(-1.0, 1.0) * turning_speed * seconds
   wanted = footing.walking_speed(@wader.depth()) * share_of_full_pace(orders)
   @speed += (wanted - @speed) * min(seconds / seconds_to_get_going, 1.0)
-  goal = @within_reach(@wader.position + Vector.toward(@heading) * (@speed * seconds))
+  goal = @end_of_stride(seconds)
   across = Vector { x: goal.x, y: @wader.position.y }
   if not @wader.step(across) { events.push(:refused(square_at(across))) }
   along = Vector { x: @wader.position.x, y: goal.y }
@@ -133,10 +160,17 @@ fn Journey.walk(edit self, seconds: F64, orders: Orders, edit events: List<Event
 }
 
 fn share_of_full_pace(orders: Orders) -> F64 {
+  claim result.abs() <= 1.0
+
   orders.pace.clamp(-backing_pace, 1.0) * if orders.is_sweeping { sweeping_pace } else { 1.0 }
 }
 
-fn Journey.within_reach(self, point: Vector) -> Vector {
+// Where her speed and heading take her, short of the bridge, the rapids and the sides of the world.
+fn Journey.end_of_stride(self, seconds: F64) -> Vector {
+  proved require 0.0 <= seconds <= longest_tick
+  claim is_in_reach(@surface, result) and is_within_stride(@wader.position, result)
+
+  point = @wader.position + Vector.toward(@heading) * (@speed * seconds)
   inland = landing_meters / 2.0
   lowest = max(reach_meters - edge_meters, @wader.position.y)
   Vector {
@@ -148,6 +182,7 @@ fn Journey.within_reach(self, point: Vector) -> Vector {
 // If she slides into the rapids, she scrambles out below them and walks back to where she set off.
 fn Journey.slide(edit self, seconds: F64, edit events: List<Event>) {
   require @is_under_way()
+  proved require 0.0 <= seconds <= longest_tick
   claim keeps_faith(old @wader, @wader) and @stage == old @stage
   claim adds_just(old @wader.soundings, @wader.soundings, @wader.square)
 

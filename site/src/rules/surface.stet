@@ -3,7 +3,7 @@
 import math { tau }
 import random { Rng }
 import ./depth { Rise }
-import ./vector { Vector }
+import ./vector { Vector, held_between }
 import ./village { Village }
 
 const bank_meters = 17.0
@@ -28,7 +28,8 @@ pub fn Channel.right_shore(self, y: F64) -> F64 {
   @center_at(y) + channel_meters / 2.0 + 0.7 * (y * 0.29 + @right_ripple).sin()
 }
 
-pub data Surface { village: Village, channels: List<Channel> }
+pub type Surface { pub readonly village: Village, pub readonly channels: List<Channel> }
+  claim @channels.size == @village.channels
 
 pub fn Surface.new(village: Village, edit rng: Rng) -> Surface {
   var channels = List<Channel>()
@@ -45,6 +46,8 @@ pub fn Surface.new(village: Village, edit rng: Rng) -> Surface {
 }
 
 pub fn Surface.width(self) -> F64 {
+  claim 56.0 <= result <= 118.0
+
   2.0 * bank_meters + F64(@channels.size) * (channel_meters + sandbar_meters) - sandbar_meters
 }
 
@@ -61,7 +64,9 @@ pub fn Surface.offshore(self, point: Vector) -> F64 {
 
 // The current in centimeters a second, which slackens toward the shores.
 pub fn Surface.current_at(self, point: Vector) -> F64 {
-  F64(@village.current) * (0.4 + 0.1 * @offshore(point)).clamp(0.4, 1.0)
+  claim 0.0 <= result <= 200.0
+
+  F64(@village.current) * held_between(0.4 + 0.1 * @offshore(point), 0.4, 1.0)
 }
 
 // How many meters of beach a risen river covers.

@@ -5,7 +5,20 @@ pub data Vector { x: F64 = 0.0, y: F64 = 0.0 }
 pub Vector is vector
 
 // A vector of length 1. An angle of 0 points at the village, and a quarter turn points downstream.
-pub fn Vector.toward(angle: F64) -> Vector { Vector { x: angle.cos(), y: angle.sin() } }
+pub fn Vector.toward(angle: F64) -> Vector {
+  claim result.x.abs() <= 1.0 and result.y.abs() <= 1.0
+
+  Vector { x: held_between(angle.cos(), -1.0, 1.0), y: held_between(angle.sin(), -1.0, 1.0) }
+}
+
+// The prover knows nothing of a sine, not even that it's a number, so `clamp` wouldn't give it a
+// range. This does.
+pub fn held_between(value: F64, low: F64, high: F64) -> F64 {
+  claim if low <= high { low <= result <= high }
+  claim if low <= value <= high { result == value }
+
+  value.max_ignoring_nan(low).min_ignoring_nan(high)
+}
 
 pub fn Vector.length(self) -> F64 { (@x * @x + @y * @y).sqrt() }
 pub fn Vector.angle(self) -> F64 { @y.atan2(@x) }
