@@ -24,9 +24,28 @@ pub fn square_at(point: Vector) -> Square {
   }
 }
 
+pub proof fn a_point_is_in_its_square(point: Vector) {
+  spec center = square_at(point).center()
+
+  require is_on_grid(point)
+
+  claim (point.x - center.x).abs() <= 0.751 and (point.y - center.y).abs() <= 0.751
+}
+
 // The same square, or one that shares a side or a corner with it.
 pub spec fn Square.touches(self, other: Square) -> Bool {
   (@column - other.column).abs() <= 1 and (@row - other.row).abs() <= 1
+}
+
+pub proof fn near_points_touch(a: Vector, b: Vector) {
+  require is_on_grid(b)
+  require (a.x - b.x).abs() <= 0.2 and (a.y - b.y).abs() <= 0.2
+  claim square_at(a).touches(square_at(b))
+}
+
+pub proof fn rows_run_downstream(above: Vector, below: Vector) {
+  require -1.0 <= above.y <= below.y <= 100.0
+  claim square_at(above).row <= square_at(below).row
 }
 
 pub fn Square.center(self) -> Vector {

@@ -4,6 +4,7 @@ import ./footing
 import ./frame { longest_tick }
 import ./grid { Square, is_on_grid, reach_meters, square_at }
 import ./load { BallotBox }
+import ./moment { corner_of, has_charted, has_waded, is_stride, is_within_stride }
 import ./riverbed { River }
 import ./surface { Surface, landing_meters }
 import ./trunk { Trunk }
@@ -65,6 +66,9 @@ spec fn is_in_reach(surface: Surface, point: Vector) -> Bool {
 }
 
 fn setting_off_point(surface: Surface, stage: Stage) -> Vector {
+  // It's on the bank that she's leaving, so the rapids are never a way across.
+  claim if stage == :outward { result.x < 11.0 } else { result.x > surface.width() - 11.0 }
+
   inland = landing_meters - 1.0
   x = if stage == :outward { inland } else { surface.width() - inland }
   Vector { x, y: reach_meters / 2.0 }
@@ -82,6 +86,7 @@ pub fn Journey.sliding_speed(self) -> F64 {
 // She turns round where she came ashore. It does nothing unless she's at the village.
 pub fn Journey.start_home(edit self) {
   claim keeps_faith(old @wader, @wader) and identical(@wader.soundings, old @wader.soundings)
+  claim identical(@wader.position, old @wader.position)
   claim if old @stage == :at_village {
     @stage == :homeward and @wader.rise > old @wader.rise
   } else {
@@ -99,13 +104,45 @@ pub fn Journey.tick(edit self, seconds: F64, orders: Orders) -> List<Event> {
   claim keeps_faith(old @wader, @wader)
   claim if not old @is_under_way() { identical(self, old self) }
 
+  // A tick is a stride of her own to some point, then a slide from there, then a touch of her
+  // trunk. Nothing else moves her, wets a box or goes on the map.
+  spec is_washed_out = result.has(:washed_out)
+  spec trunk = (old @trunk).after(seconds, orders.is_sweeping)
+  claim if old @is_under_way() {
+    touched = moment.touched_by(trunk, @wader.position, @heading)
+    any stood: Vector {
+      is_stride(old @wader, stood)
+        and has_drifted(old self, stood, @wader.position, is_washed_out)
+        and has_waded(old @wader, stood, @wader)
+        and has_charted(old @wader, stood, @wader, touched)
+    }
+  }
+
+  // The trunk that's drawn is the one that sounded, though she curls it up on arrival.
+  claim if @is_under_way() { identical(@trunk, trunk) }
+
+  // She never skips a square, and so never gets past deep water without being in it.
+  claim is_washed_out or @wader.square.touches(old @wader.square)
+
+  // She ends up in water that she'd refuse only by sliding into it from upstream.
+  claim if not is_washed_out and (old @wader).knows_too_deep(@wader.square) {
+    @wader.square == old @wader.square or @wader.square.row == old @wader.square.row + 1
+  }
+
   var events = List<Event>()
   if not @is_under_way() { return events }
   deepest_before = @wader.deepest
   @seconds += seconds
   @walk(seconds, orders, edit events)
+  spec stood = @wader.position
   @slide(seconds, edit events)
+  if not events.has(:washed_out) {
+    proof moment.moves_safely(old @wader, stood, @wader.position)
+  }
+
   @sweep(seconds, orders.is_sweeping, edit events)
+  prove has_waded(old @wader, stood, @wader)
+  prove has_charted(old @wader, stood, @wader, moment.touched_by(trunk, @wader.position, @heading))
   if load.wet_count(@wader.deepest) > load.wet_count(deepest_before) { events.push(:soaked) }
   @leave_track()
   if @has_crossed() {
@@ -123,20 +160,11 @@ spec fn keeps_faith(before: Wader, after: Wader) -> Bool {
   }
 }
 
-// Her own feet take her no more than 6 cm each way, and into no square that she knows is too deep.
-spec fn is_stride(wader: Wader, to: Vector) -> Bool {
-  is_within_stride(wader.position, to)
-    and every square in [corner_of(wader.position, to), square_at(to)] {
-      square == wader.square or not wader.knows_too_deep(square)
-    }
+// The current has moved her from where she stood, or the rapids have put her back on her bank.
+spec fn has_drifted(before: Journey, stood: Vector, to: Vector, is_washed_out: Bool) -> Bool {
+  if not is_washed_out { return moment.is_slide(before.wader, stood, to) }
+  moment.is_at_rapids(before.wader, stood) and to == setting_off_point(before.surface, before.stage)
 }
-
-spec fn is_within_stride(from: Vector, to: Vector) -> Bool {
-  (to.x - from.x).abs() <= 0.06 and (to.y - from.y).abs() <= 0.06
-}
-
-// The square that she's in halfway through a stride.
-spec fn corner_of(from: Vector, to: Vector) -> Square { square_at(Vector { x: to.x, y: from.y }) }
 
 // Her stride is taken across the river and then along it, so she can edge along deep water that she
 // won't enter, and can't squeeze between the corners of two deep squares.
@@ -145,6 +173,15 @@ fn Journey.walk(edit self, seconds: F64, orders: Orders, edit events: List<Event
   proved require 0.0 <= seconds <= longest_tick
   claim keeps_faith(old @wader, @wader) and @stage == old @stage
   claim is_stride(old @wader, @wader.position)
+  claim has_waded(old @wader, @wader.position, @wader)
+  claim every square: Square {
+    @wader.soundings.has(square) == (old @wader.soundings).has(square)
+      or square == corner_of(old @wader.position, @wader.position)
+      or square == @wader.square
+  }
+
+  claim identical(self, Journey { ..old self, wader: @wader, heading: @heading, speed: @speed })
+  claim events.has(:washed_out) == (old events).has(:washed_out)
 
   // However she's driven, her own feet never take her into water that the map shows as too deep.
   claim @wader.square == old @wader.square or not (old @wader).knows_too_deep(@wader.square)
@@ -184,9 +221,11 @@ fn Journey.slide(edit self, seconds: F64, edit events: List<Event>) {
   require @is_under_way()
   proved require 0.0 <= seconds <= longest_tick
   claim keeps_faith(old @wader, @wader) and @stage == old @stage
+  proved require not events.has(:washed_out)
   claim adds_just(old @wader.soundings, @wader.soundings, @wader.square)
+  claim has_drifted(old self, old @wader.position, @wader.position, events.has(:washed_out))
 
-  to = @wader.position + Vector { y: @sliding_speed() * seconds }
+  to = @end_of_slide(seconds)
   if to.y < reach_meters {
     @wader.carry(to)
     return
@@ -199,9 +238,22 @@ fn Journey.slide(edit self, seconds: F64, edit events: List<Event>) {
   events.push(:washed_out)
 }
 
+fn Journey.end_of_slide(self, seconds: F64) -> Vector {
+  proved require 0.0 <= seconds <= longest_tick
+  claim identical(result.x, @wader.position.x) and 0.0 <= result.y - @wader.position.y <= 0.045
+  claim if @wader.depth() < 12 { result.y == @wader.position.y }
+
+  Vector { ..@wader.position, y: @wader.position.y + @sliding_speed() * seconds }
+}
+
 fn Journey.sweep(edit self, seconds: F64, is_sweeping: Bool, edit events: List<Event>) {
   require @is_under_way()
   claim keeps_faith(old @wader, @wader) and @stage == old @stage
+
+  claim identical(@trunk, (old @trunk).after(seconds, is_sweeping))
+  claim identical(@heading, old @heading) and identical(@wader.position, old @wader.position)
+  claim @wader.deepest == old @wader.deepest
+  claim events.has(:washed_out) == (old events).has(:washed_out)
 
   // The map gains the square under the tip of her trunk, if that's on the bed, and nothing else.
   claim if @trunk.is_on_bed() and is_on_grid(@trunk_tip()) {
@@ -210,7 +262,7 @@ fn Journey.sweep(edit self, seconds: F64, is_sweeping: Bool, edit events: List<E
     identical(@wader, old @wader)
   }
 
-  @trunk.advance(seconds, is_sweeping)
+  @trunk = @trunk.after(seconds, is_sweeping)
   tip = @trunk_tip()
   if not @trunk.is_on_bed() or not is_on_grid(tip) { return }
   if not @wader.soundings.has(square_at(tip)) { events.push(:sounded(square_at(tip))) }
@@ -231,6 +283,7 @@ fn Journey.has_crossed(self) -> Bool {
 
 fn Journey.arrive(edit self) {
   require @is_under_way()
+  claim not @is_under_way()
 
   @speed = 0.0
   @trunk = Trunk()

@@ -64,6 +64,24 @@ test "the rapids put her back where she set off, with her map, her wet boxes and
   expect journey.wader.soundings.any((square, _) => square.row == 21)
 }
 
+test "on the way home, the rapids put her back on the village's bank" {
+  var journey = over_flat_bed(16)
+  _ = run(edit journey, 40, walk)
+  journey.start_home()
+  _ = run(edit journey, 1, Orders { turn: 0.3 })
+  _ = run(edit journey, 6, walk)
+  expect run(edit journey, 90, Orders {}).count(event => event == :washed_out) == 1
+  expect journey.stage == :homeward and journey.wader.position == Vector { x: 46.0, y: 16.5 }
+}
+
+test "she won't back into deep water that she has sounded" {
+  var journey = over_flat_bed(19)
+  _ = run(edit journey, 10, Orders { pace: 1.0, is_sweeping: true })
+  _ = run(edit journey, 2, Orders { turn: pi / 2.0 / turning_speed })
+  events = run(edit journey, 5, Orders { pace: -1.0 })
+  expect events.has(:refused(Square { column: 12, row: 11 })) and journey.wader.deepest == 0
+}
+
 test "a bed that was safe on the way out wets a box on the way home" {
   var journey = over_flat_bed(16)
   _ = run(edit journey, 40, walk)

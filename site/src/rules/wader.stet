@@ -94,6 +94,9 @@ pub spec fn Wader.knows_too_deep(self, square: Square) -> Bool {
   @soundings.has(square) and @bed.level(square) + @rise > wading_limit
 }
 
+// How deep a square really is in today's river, whether or not she has felt it.
+pub spec fn Wader.true_depth(self, square: Square) -> Int { max(@bed.level(square) + @rise, 0) }
+
 pub spec fn adds_just(before: Soundings, after: Soundings, felt: Square) -> Bool {
   every square: Square { after.has(square) == (before.has(square) or square == felt) }
 }
