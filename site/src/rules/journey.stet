@@ -51,9 +51,15 @@ pub type Journey {
   // On arrival, the report is of the boxes as they are.
   claim if @stage == :at_village { load.is_report_of(@at_village, @wader.deepest) }
   claim if @stage == :home { load.is_report_of(@at_home, @wader.deepest) }
+  // A box that was wet at the village is wet from then on.
+  claim if @stage != :outward {
+    @at_village.size == load.box_count and every box in @at_village {
+      box.condition == :dry or @wader.deepest > load.height_of(box.number)
+    }
+  }
 
 pub fn Journey.new(take river: River) -> Journey {
-  claim result.wader.soundings.is_empty() and result.stage == :outward
+  claim result.wader.soundings.is_empty() and result.stage == :outward and result.seconds == 0.0
 
   River { surface, bed } = take river
   Journey { surface, wader: Wader(bed, setting_off_point(surface, :outward)) }
@@ -86,7 +92,8 @@ pub fn Journey.sliding_speed(self) -> F64 {
 // She turns round where she came ashore. It does nothing unless she's at the village.
 pub fn Journey.start_home(edit self) {
   claim keeps_faith(old @wader, @wader) and identical(@wader.soundings, old @wader.soundings)
-  claim identical(@wader.position, old @wader.position)
+  claim identical(@wader.position, old @wader.position) and identical(@seconds, old @seconds)
+  claim identical(@surface, old @surface) and @at_village == old @at_village
   claim if old @stage == :at_village {
     @stage == :homeward and @wader.rise > old @wader.rise
   } else {
@@ -127,6 +134,24 @@ pub fn Journey.tick(edit self, seconds: F64, orders: Orders) -> List<Event> {
   // She ends up in water that she'd refuse only by sliding into it from upstream.
   claim if not is_washed_out and (old @wader).knows_too_deep(@wader.square) {
     @wader.square == old @wader.square or @wader.square.row == old @wader.square.row + 1
+  }
+
+  // She arrives just when she has reached the far landing, and the village's report then stands.
+  claim @stage == match old @stage {
+    :outward if @wader.position.x > @surface.width() - landing_meters => :at_village
+    :homeward if @wader.position.x < landing_meters => :home
+    else => old @stage
+  }
+
+  claim identical(@surface, old @surface)
+  claim old @stage == :outward or @at_village == old @at_village
+
+  // Daylight goes by the tick, and only the rapids cost more.
+  claim if old @is_under_way() {
+    identical(
+      @seconds,
+      if is_washed_out { old @seconds + seconds + 15.0 } else { old @seconds + seconds },
+    )
   }
 
   var events = List<Event>()

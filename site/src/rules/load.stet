@@ -11,7 +11,11 @@ pub type Condition = dry | wet
 pub data BallotBox { number: BoxNumber, condition: Condition }
 
 // How high the bottom of a box is above her feet.
-pub fn height_of(number: BoxNumber) -> Depth { wading_limit + stagger * (number - 1) }
+pub fn height_of(number: BoxNumber) -> Depth {
+  claim result == [18, 20, 22, 24, 26, 28][number - 1]
+
+  wading_limit + stagger * (number - 1)
+}
 
 // Each box is listed once, in order, and is wet just if the water came above its bottom.
 pub spec fn is_report_of(boxes: [BallotBox], deepest: Depth) -> Bool {

@@ -9,6 +9,24 @@ pub table Star  | goal: Str {
 }
 
 pub fn is_earned(star: Star, journey: Journey) -> Bool {
+  // Each star is earned just when its goal is met. No box is wet until the water is over 1.8 m.
+  claim if star == :delivered_dry {
+    result
+      == (journey.stage != :outward and every box in journey.at_village { box.condition == :dry })
+  }
+
+  claim if star == :delivered_dry and journey.stage == :at_village {
+    result == (journey.wader.deepest <= 18)
+  }
+
+  claim if star == :home_dry {
+    result == (journey.stage == :home and journey.wader.deepest <= 18)
+  }
+
+  claim if star == :before_dark {
+    result == (journey.stage == :home and journey.seconds < F64(journey.surface.village.daylight))
+  }
+
   // Nothing is earned for a trip home that hasn't been made, or for a wet box.
   claim if result and star != :delivered_dry { journey.stage == :home }
   claim if result and star == :home_dry { journey.wader.deepest <= load.height_of(1) }
@@ -20,6 +38,18 @@ pub fn is_earned(star: Star, journey: Journey) -> Bool {
   }
 }
 
-pub fn count_earned(journey: Journey) -> Int { Star.all.count(star => is_earned(star, journey)) }
+pub fn count_earned(journey: Journey) -> Int {
+  claim result
+    == Int(is_earned(:delivered_dry, journey))
+      + Int(is_earned(:home_dry, journey))
+      + Int(is_earned(:before_dark, journey))
+
+  // A player who has kept every box dry, and is home in time, is never short of a star.
+  claim if journey.stage == :home and journey.wader.deepest <= 18 {
+    result == if journey.daylight_left() > 0.0 { 3 } else { 2 }
+  }
+
+  Star.all.count(star => is_earned(star, journey))
+}
 
 fn are_dry(boxes: [BallotBox]) -> Bool { boxes.all(box => box.condition == :dry) }
