@@ -7,7 +7,13 @@ import ./menu { Menu }
 import ./pause { PauseDialog }
 import ./report { HomeReport, VillageReport }
 import ./river_view { RiverView }
+import ./rules/journey { Journey }
+import ./rules/riverbed { Bed }
+import ./rules/wader { Wader }
 import ./sounds
+
+// The page learns of the bed only by playing a journey, so no picture or hint can look it up.
+claim never uses Bed.level except [Journey.new, Journey.tick, Journey.start_home, Wader.depth]
 
 type Shortcut = sweep | pause | mute
 

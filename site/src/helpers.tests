@@ -1,7 +1,7 @@
 // The page's tests play Amtola's first river. She sets off along row 11 of its bed, whose depths
 // from column 10 to column 23 are 0.4, 1.0, 1.0, 1.0, 1.1, 1.0, 1.4, 2.1, 2.7, 2.4, 2.4, 2.1, 1.4
 // and 0.8 m.
-import test_tabs { BrowserTab, becomes_true, css, open_tab, wait }
+import test_tabs { BrowserTab, TestColor, becomes_true, css, open_tab, wait }
 import ./rules/journey { Journey, Orders }
 import ./rules/pilot { Pilot, advance_a_tenth }
 
@@ -43,8 +43,10 @@ pub fn map_color(tab: BrowserTab, column: Int, row: Int, map: Str = ".chart canv
     (1.5 * F64(column) + 0.75 - 6.0) * scale,
     (1.5 * F64(row) + 0.75) * scale,
   )
-  "#{color.r.hex(2)}{color.g.hex(2)}{color.b.hex(2)}"
+  hex_of(color)
 }
+
+pub fn hex_of(color: TestColor) -> Text { "#{color.r.hex(2)}{color.g.hex(2)}{color.b.hex(2)}" }
 
 pub const unsounded = "#dcc69a"
 

@@ -1,23 +1,29 @@
 // The mahout's map. It has the shores, which anyone can see, and the squares that she has felt.
 import browser
-import ../rules/grid { reach_meters, square_meters }
+import ../rules/grid { reach_meters }
 import ../rules/journey { Journey }
 import ../rules/surface { Surface, flooded_meters }
 import ../rules/vector { Vector }
 import ./brush { Pen, at }
 import ./elephant
-import ./soundings
+import ./soundings { side }
 import ./water
 
 // This much of each bank is left off.
 const margin_meters = 6.0
 
+const paper = "#f3e7c9"
+
 pub fn meters_across(surface: Surface) -> F64 { surface.width() - 2.0 * margin_meters }
 
 pub fn draw(pen: Pen, journey: Journey, pixels_across: F64) {
+  claim before brush.slab(_, center, _, _, color) {
+    color == paper or soundings.is_true_tile(journey.wader, center, color)
+  }
+
   size = at(meters_across(journey.surface), reach_meters)
   brush.fit(pen, size, pixels_across / size.x)
-  brush.slab(pen, size / 2.0, size.x, size.y, "#f3e7c9")
+  brush.slab(pen, size / 2.0, size.x, size.y, paper)
   pen.translate(-margin_meters, 0)
   for channel in journey.surface.channels {
     brush.polygon(
@@ -28,7 +34,6 @@ pub fn draw(pen: Pen, journey: Journey, pixels_across: F64) {
     brush.stroke(pen, 0.18, "#8d7449")
   }
 
-  side = square_meters - 0.1
   soundings.each_sounding(journey.wader, (square, depth) => {
     brush.slab(pen, square.center(), side, side, soundings.band_of(depth).color, corner: 0.2)
   })

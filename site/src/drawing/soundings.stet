@@ -3,10 +3,14 @@ import browser
 import ../rules/depth { Depth, in_meters, is_too_deep }
 import ../rules/footing
 import ../rules/grid { Square, square_meters }
+import ../rules/vector { Vector }
 import ../rules/wader { Wader }
 import ./brush { Pen }
 import ./camera { Camera }
 import ./effects { Effects, ripple_seconds }
+
+// The side of the tile that marks a square, in meters.
+pub const side = square_meters - 0.1
 
 pub table Band | meaning: Str | color: Literal | ink: Literal {
   firm         | "Firm"       | "#cdeedd"      | "#17423c"
@@ -16,6 +20,9 @@ pub table Band | meaning: Str | color: Literal | ink: Literal {
 }
 
 pub fn band_of(depth: Depth) -> Band {
+  // A square is red just if she'd refuse it.
+  claim (result == :too_deep) == (depth > 18)
+
   if is_too_deep(depth) { return :too_deep }
   match footing.slip(depth) {
     0 => :firm
@@ -34,18 +41,26 @@ pub fn each_sounding(wader: Wader, draw: fn(Square, Depth)) {
   }
 }
 
-pub fn draw(pen: Pen, wader: Wader, effects: Effects, camera: Camera) {
-  side = square_meters - 0.1
-  each_sounding(wader, (square, depth) => {
-    center = square.center()
-    if not camera.sees(center, 1.0) { return }
-    band = band_of(depth)
-    pen.global_alpha = 0.72
-    brush.slab(pen, center, side, side, band.color, corner: 0.28)
-    pen.global_alpha = 1
-    brush.label(pen, in_meters(depth), center, 0.48, band.ink)
-  })
+// A tile at this point is on a square that she has felt, and has the color of its depth today.
+pub spec fn is_true_tile(wader: Wader, center: Vector, color: Str) -> Bool {
+  any square: Square {
+    identical(center, square.center())
+      and wader.charted_depth(square) is some(depth)
+      and color == band_of(depth).color
+  }
+}
 
+pub fn draw(pen: Pen, wader: Wader, effects: Effects, camera: Camera) {
+  // Each number on the water is in a square that she has felt, and is its depth in today's river.
+  claim before brush.label(_, text, center, _, _) {
+    any square: Square {
+      identical(center, square.center())
+        and wader.charted_depth(square) is some(depth)
+        and text == in_meters(depth)
+    }
+  }
+
+  draw_depths(pen, wader, camera)
   if effects.balk is some(balk) {
     flash = 0.6 * (balk.age * 8.0).sin().abs()
     brush.slab(pen, balk.square.center(), side, side, "rgb(255 120 100 / {flash})", corner: 0.28)
@@ -56,4 +71,18 @@ pub fn draw(pen: Pen, wader: Wader, effects: Effects, camera: Camera) {
     color = "rgb(255 250 235 / {0.8 * (1.0 - spread)})"
     brush.ring(pen, ripple.center, ripple.size * (0.2 + spread), 0.07 * ripple.size, color)
   }
+}
+
+fn draw_depths(pen: Pen, wader: Wader, camera: Camera) {
+  claim before brush.slab(_, center, _, _, color) { is_true_tile(wader, center, color) }
+
+  each_sounding(wader, (square, depth) => {
+    center = square.center()
+    if not camera.sees(center, 1.0) { return }
+    band = band_of(depth)
+    pen.global_alpha = 0.72
+    brush.slab(pen, center, side, side, band.color, corner: 0.28)
+    pen.global_alpha = 1
+    brush.label(pen, in_meters(depth), center, 0.48, band.ink)
+  })
 }

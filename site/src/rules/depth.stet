@@ -23,3 +23,8 @@ pub fn is_too_deep(depth: Depth) -> Bool { depth > wading_limit }
 pub fn in_meters(decimeters: Depth) -> Text { "{decimeters / 10}.{decimeters % 10}" }
 
 expect in_meters(4) == "0.4" and in_meters(18) == "1.8" and in_meters(30) == "3.0"
+
+test "every depth is written to a tenth of a meter" {
+  depth = each(0..=38)
+  expect in_meters(depth) == (F64(depth) / 10.0).to_fixed(1)
+}

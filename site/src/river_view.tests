@@ -1,0 +1,108 @@
+// These read the main picture back, pixel by pixel. `shadow` is moved on in step with the page, and
+// says where things should be.
+import test_tabs { BrowserTab, TestColor, css, wait }
+import ./drawing/soundings { band_of }
+import ./helpers { hex_of, on_the_bank, walk_blindly_across }
+import ./rules/depth { Depth }
+import ./rules/journey { Orders }
+import ./rules/pilot { advance_a_tenth }
+import ./rules/riverbed { River }
+
+with test_tabs
+
+const wide_screen = Vector { x: 2600.0, y: 700.0 }
+
+// Widens the window until most of the river is in view, and lets the camera come to rest.
+fn settled_camera(tab: BrowserTab, shadow: Journey) -> Camera {
+  tab.resize(Int(wide_screen.x), Int(wide_screen.y))
+  wait(3s)
+  following(shadow, wide_screen)
+}
+
+fn color_in_world(tab: BrowserTab, view_from: Camera, point: Vector) -> TestColor {
+  pixel = (point - view_from.top_left()) * view_from.scale
+  tab.color_at(css(".scene"), pixel.x, pixel.y)
+}
+
+fn cross_blindly(tab: BrowserTab, edit shadow: Journey) {
+  walk_blindly_across(tab)
+  while shadow.is_under_way() { advance_a_tenth(edit shadow, Orders { pace: 1.0 }) }
+}
+
+// The depth that the rules give a square, and which points of it the page has inked.
+data Numeral { depth: Depth, is_inked: List<Bool> }
+
+fn read_numerals(tab: BrowserTab, shadow: Journey) -> List<Numeral> {
+  view_from = settled_camera(tab, shadow)
+  var numerals = List<Numeral>()
+  for square, _ in shadow.wader.soundings {
+    depth = shadow.wader.charted_depth(square) else continue
+    if depth == 0 or not view_from.sees(square.center(), -0.5) { continue }
+    has_pale_ink = band_of(depth) is :sliding | :too_deep
+    is_inked = List.filled_by(26 * 12, i => {
+      offset = at(F64(i % 26) - 12.5, F64(i / 26) - 5.5) * 0.032
+      (color_in_world(tab, view_from, square.center() + offset).g > 135) == has_pale_ink
+    })
+
+    numerals.push(Numeral { depth, is_inked })
+  }
+
+  numerals
+}
+
+fn Numeral.difference_from(self, other: Numeral) -> Int {
+  List.filled_by(@is_inked.size, i => @is_inked[i] != other.is_inked[i]).count(differs => differs)
+}
+
+// Fonts differ, so the numbers of the way out serve as samples of what each depth looks like.
+test "on the way home, the numbers on the water include the rise" {
+  set_time_limit(5m)
+  tab = on_the_bank()
+  var shadow = Journey(River(:amtola, 12))
+  cross_blindly(tab, edit shadow)
+  samples = read_numerals(tab, shadow)
+  tab.click("Start for home")
+  shadow.start_home()
+  known = read_numerals(tab, shadow).filter(it => samples.any(sample => sample.depth == it.depth))
+  readings = known.filter_map(it => samples.min_by(sample => sample.difference_from(it))?.depth)
+  expect readings == known.map(it => it.depth)
+
+  // These three were 1.1, 1.0 and 1.3 m on the way out.
+  expect readings == [14, 13, 16]
+}
+
+// The odd boxes ride on her left and the even ones on her right. She has to be facing the village.
+fn boxes_on_her_back(tab: BrowserTab, shadow: Journey) -> Text {
+  view_from = settled_camera(tab, shadow)
+  corners =
+    List.filled_by(6, i => at(0.58 * F64(i / 2) - 1.39, if i % 2 == 0 { -0.58 } else { 0.14 }))
+  corners.map(it => tin_name(color_in_world(tab, view_from, shadow.wader.position + it))).join(" ")
+}
+
+// In the side view, each box is read just above its bottom, from 1.8 m up to 2.8 m.
+fn boxes_at_her_side(tab: BrowserTab) -> Text {
+  scale = tab.bounding_box(css(".load canvas")).width / 280.0
+  corners = List.filled_by(6, i => at(if i % 2 == 0 { -0.92 } else { -0.36 }, 1.88 + 0.2 * F64(i)))
+  pixels = corners.map(it => at(131.6 + 46.0 * it.x, 176.0 - 46.0 * it.y) * scale)
+  pixels.map(it => tin_name(tab.color_at(css(".load canvas"), it.x, it.y))).join(" ")
+}
+
+fn tin_name(color: TestColor) -> Text {
+  match hex_of(color) {
+    "#fbf3dd" => "dry"
+    "#3d566b" => "wet"
+    else => hex_of(color)
+  }
+}
+
+test "both pictures paint each box as dry or wet, just as it is" {
+  set_time_limit(5m)
+  tab = on_the_bank()
+  var shadow = Journey(River(:amtola, 12))
+  expect boxes_on_her_back(tab, shadow) == "dry dry dry dry dry dry"
+  expect boxes_at_her_side(tab) == "dry dry dry dry dry dry"
+  tab.resize(900, 600)
+  cross_blindly(tab, edit shadow)
+  expect boxes_on_her_back(tab, shadow) == "wet wet wet wet wet dry"
+  expect boxes_at_her_side(tab) == "wet wet wet wet wet dry"
+}
