@@ -1,5 +1,5 @@
 import test_tabs { css, wait }
-import ./helpers { hold, on_the_bank, position }
+import ./helpers { hold, on_the_bank, position, readings }
 
 with test_tabs
 
@@ -11,12 +11,36 @@ test "she walks at 2.6 m a second while a key is held, and stops when it's let g
 }
 
 test "she turns left to face upstream, and can walk backward" {
+  (left, up, down) = each(("left", "up", "down"), ("a", "w", "s"))
   tab = on_the_bank()
-  hold(tab, "left", 900ms)
-  hold(tab, "up", 2s)
+  hold(tab, left, 900ms)
+  hold(tab, up, 2s)
   expect position(tab) == [10, 11]
-  hold(tab, "down", 2s)
+  hold(tab, down, 2s)
   expect position(tab) == [10, 14]
+}
+
+test "she turns right to face downstream" {
+  tab = on_the_bank()
+  hold(tab, each("right", "d"), 900ms)
+  hold(tab, "up", 2s)
+  expect position(tab) == [10, 22]
+}
+
+test "she keeps walking until both of the keys that walk her are let go" {
+  tab = on_the_bank()
+  tab.key_down("w")
+  hold(tab, "up", 1s)
+  tab.key_up("w")
+  wait(2s)
+  expect position(tab) == [15, 17]
+}
+
+test "the browser's own shortcuts don't move her" {
+  tab = on_the_bank()
+  tab.key_down(each("ctrl", "alt", "meta"))
+  hold(tab, "s", 2s)
+  expect position(tab) == [10, 17]
 }
 
 test "she follows a pointer only while it's pressed" {
@@ -32,6 +56,23 @@ test "she follows a pointer only while it's pressed" {
   expect stopped_at[1] >= 21
   wait(2s)
   expect position(tab) == stopped_at
+}
+
+test "she turns toward a pointer that's upstream of her" {
+  tab = on_the_bank()
+  tab.point_at(css(".scene"), 380.0, 130.0)
+  tab.pointer_down()
+  wait(3s)
+  expect position(tab)[1] <= 12
+}
+
+test "her trunk sweeps while the pointer leads her, so she stops short of the hole" {
+  tab = on_the_bank()
+  tab.press("space")
+  tab.point_at(css(".scene"), 800.0, 300.0)
+  tab.pointer_down()
+  wait(18s)
+  expect position(tab)[0] == 25 and readings(tab)[3] == "6 of 6"
 }
 
 test "she stops when a touch is interrupted" {
