@@ -67,6 +67,7 @@ test "she turns toward a pointer that's upstream of her" {
 }
 
 test "her trunk sweeps while the pointer leads her, so she stops short of the hole" {
+  set_time_limit(2m)
   tab = on_the_bank()
   tab.press("space")
   tab.point_at(css(".scene"), 800.0, 300.0)

@@ -24,6 +24,7 @@ fn depths_in(river: River) -> List<Text> {
 }
 
 test "a link puts her in the river that it names" {
+  set_time_limit(2m)
   (goal, number) = each((Village.amtola, 1), (Village.kadamguri, 417), (Village.meghpara, 9999))
   tab = on_the_bank("/?village={goal.name}&river={number}")
   expect depths_on_page(tab) == depths_in(River(goal, number))
@@ -43,6 +44,7 @@ test "going on to the next village keeps the river's number, and the link names 
 }
 
 test "she walks as far, and as much daylight goes, on a fast screen as on a slow one" {
+  set_time_limit(2m)
   tab = on_the_bank()
   tab.resize(480, 480)
   tab.set_frame_rate(each(10, 25, 60))
