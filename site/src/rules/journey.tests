@@ -82,6 +82,20 @@ test "she won't back into deep water that she has sounded" {
   expect events.has(:refused(Square { column: 12, row: 11 })) and journey.wader.deepest == 0
 }
 
+// She wades out along Amtola's first river, and turns to face a hole that's downstream of her.
+test "walked downstream at a hole that she has sounded, she stops in time to be backed away" {
+  var journey = Journey(River(:amtola, 12))
+  onward = Orders { pace: 1.0, is_sweeping: true }
+  while journey.wader.position.x < 23.0 { _ = journey.tick(0.02, onward) }
+  _ = run(edit journey, 1, Orders { turn: pi / 2.0 / turning_speed, is_sweeping: true })
+  while not journey.tick(0.02, onward).any(event => event is :refused(_)) {}
+
+  // It takes the player a second to heed her.
+  _ = run(edit journey, 1, onward)
+  _ = run(edit journey, 3, Orders { pace: -1.0 })
+  expect conditions(journey.boxes()) == "dry dry dry dry dry dry"
+}
+
 test "a bed that was safe on the way out wets a box on the way home" {
   var journey = over_flat_bed(16)
   _ = run(edit journey, 40, walk)
