@@ -5,12 +5,19 @@ import ./trunk { Trunk }
 import ./vector { Vector }
 import ./wader { Wader }
 
-// Her own feet take her a short way, and into no square that she knows is too deep.
+// Her own feet take her a short way, and into no square that she knows is too deep. Nor do they
+// take her downstream to within 75 cm of one, from where the least slide would finish the step.
 pub spec fn is_stride(wader: Wader, stood: Vector) -> Bool {
   is_within_stride(wader.position, stood)
+    and (stood.y <= wader.position.y or has_room_to_slide(wader, stood))
     and every square in [corner_of(wader.position, stood), square_at(stood)] {
       square == wader.square or not wader.knows_too_deep(square)
     }
+}
+
+spec fn has_room_to_slide(wader: Wader, stood: Vector) -> Bool {
+  below = square_at(Vector { x: stood.x, y: stood.y + 0.75 })
+  below == wader.square or not wader.knows_too_deep(below)
 }
 
 pub spec fn is_within_stride(from: Vector, to: Vector) -> Bool {
