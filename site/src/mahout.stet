@@ -24,7 +24,9 @@ pub fn Mahout.notice(edit self, event: Event, journey: Journey) {
   match event {
     :refused(square) => {
       depth = journey.wader.charted_depth(square) else panic("she refuses only what she has felt")
-      @say(:refusal, "It's {in_meters(depth)} m there, and she won't step in. Find another way.")
+      is_downstream = square.row > journey.wader.square.row
+      advice = if is_downstream { "Angle her upstream." } else { "Find another way." }
+      @say(:refusal, "It's {in_meters(depth)} m there, and she won't step in. {advice}")
     }
     :soaked => @say(:accident, "Water over the load! {words.verdict(journey.boxes())}")
     :washed_out =>

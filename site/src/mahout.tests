@@ -27,6 +27,20 @@ test "she refuses the hole that she has sounded, and he says how deep it is" {
   expect position(tab)[0] == 25 and readings(tab)[3] == "6 of 6"
 }
 
+test "when she balks at a hole downstream, he says to angle her away from it" {
+  set_time_limit(2m)
+  tab = on_the_bank()
+  hold(tab, "up", 5200ms)
+  tab.press("space")
+  hold(tab, "right", 900ms)
+  wait(1s)
+  tab.key_down("up")
+  expect becomes_true(5s, () => advice(tab).starts_with("It's"))
+  expect advice(tab) == "It's 2.0 m there, and she won't step in. Angle her upstream."
+  wait(2s)
+  expect position(tab) == [23, 19] and readings(tab)[3] == "6 of 6"
+}
+
 test "he tells of a ducking, and of the rapids" {
   set_time_limit(2m)
   tab = on_the_bank()

@@ -216,9 +216,9 @@ fn Journey.walk(edit self, seconds: F64, orders: Orders, edit events: List<Event
   @speed += (wanted - @speed) * min(seconds / seconds_to_get_going, 1.0)
   goal = @end_of_stride(seconds)
   across = Vector { x: goal.x, y: @wader.position.y }
-  if not @wader.step(across) { events.push(:refused(square_at(across))) }
+  if @wader.step(across) is :refused(square) { events.push(:refused(square)) }
   along = Vector { x: @wader.position.x, y: goal.y }
-  if not @wader.step(along) { events.push(:refused(square_at(along))) }
+  if @wader.step(along) is :refused(square) { events.push(:refused(square)) }
 }
 
 fn share_of_full_pace(orders: Orders) -> F64 {

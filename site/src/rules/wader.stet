@@ -1,9 +1,15 @@
 // The elephant in the river. The bed is private to this file, so all that the rest of the page
 // learns of it comes through her feet and her trunk.
 import ./depth { Depth, Level, Rise, depth_over, is_too_deep, wading_limit }
-import ./grid { Square, square_at }
+import ./grid { Square, square_at, square_meters }
 import ./riverbed { Bed }
 import ./vector { Vector }
+
+// The bed beside a hole is nearly always deep enough to slide on. So going downstream, she stops
+// this far short of a hole, which leaves the player time to turn her.
+const brink_meters = square_meters / 2.0
+
+pub type Step = taken | refused(Square)
 
 // The level of the bed in each square that she has felt.
 pub type Soundings = Map<Square, Level>
@@ -52,23 +58,33 @@ pub fn Wader.feel(edit self, point: Vector) {
   @soundings[square] = @bed.level(square)
 }
 
-// She takes a step of her own, and returns false if she refuses it. If she's already out of her
-// depth, she can still make for the edge of the square that she's in.
-pub fn Wader.step(edit self, to: Vector) -> Bool {
+// She takes a step of her own, unless it's into a square that she knows is too deep, or downstream
+// to the brink of one. If she's already out of her depth, she can still make for the edge of the
+// square that she's in.
+pub fn Wader.step(edit self, to: Vector) -> Step {
   spec target = square_at(to)
-  claim result == (target == old @square or not (old self).knows_too_deep(target))
-  claim if result { has_moved(old self, self, to) } else { identical(self, old self) }
+  spec is_to_brink =
+    to.y > (old @position).y and (old self).is_barred_from(square_at(past_brink(to)))
+  claim (result == :taken) == not ((old self).is_barred_from(target) or is_to_brink)
+  claim match result {
+    :taken => has_moved(old self, self, to)
+    :refused(square) => identical(self, old self) and @knows_too_deep(square)
+  }
 
   // A step onto ground that's on the map never wets another box.
   claim if (old @soundings).has(target) { @deepest == old @deepest or not is_too_deep(@deepest) }
 
-  square = square_at(to)
-  if square != @square and @charted_depth(square) is some(depth) and is_too_deep(depth) {
-    return false
-  }
-
+  (square, below) = (square_at(to), square_at(past_brink(to)))
+  if @balks_at(square) { return :refused(square) }
+  if to.y > @position.y and @balks_at(below) { return :refused(below) }
   @carry(to)
-  true
+  :taken
+}
+
+fn past_brink(point: Vector) -> Vector { Vector { x: point.x, y: point.y + brink_meters } }
+
+fn Wader.balks_at(self, square: Square) -> Bool {
+  square != @square and @charted_depth(square) is some(depth) and is_too_deep(depth)
 }
 
 // She ends up at a point, whether she likes it or not, and her feet feel the bed there.
@@ -92,6 +108,10 @@ pub fn Wader.raise_river(edit self, rise: Rise) {
 
 pub spec fn Wader.knows_too_deep(self, square: Square) -> Bool {
   @soundings.has(square) and @bed.level(square) + @rise > wading_limit
+}
+
+spec fn Wader.is_barred_from(self, square: Square) -> Bool {
+  square != @square and @knows_too_deep(square)
 }
 
 // How deep a square really is in today's river, whether or not she has felt it.
