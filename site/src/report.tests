@@ -69,3 +69,12 @@ test "a poor journey is reported as it was, and leaves a better record standing"
   tab.click("Choose a river")
   expect tab.count(role(:img, "2 of 3 stars")) == 1
 }
+
+test "on a phone that's held sideways, the report opens with its boxes in view" {
+  set_time_limit(3m)
+  tab = on_the_bank()
+  tab.resize(667, 320)
+  walk_blindly_across(tab)
+  wait(2s)
+  expect tab.bounding_box(css(".boxes")).y >= tab.bounding_box(css("dialog")).y
+}
