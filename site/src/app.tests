@@ -1,5 +1,7 @@
-import test_tabs { css, open_tab, role, wait }
-import ./helpers { hold, map_color, on_the_bank, position, readings, unsounded }
+import test_tabs { BrowserTab, css, open_blank_tab, open_tab, role, wait }
+import ./helpers {
+  hold, map_color, on_the_bank, position, readings, unsounded, walk_blindly_across,
+}
 
 with test_tabs
 
@@ -143,4 +145,43 @@ test "the menu's instructions fit on a small laptop" {
   tab.resize(1366, each(650, 731))
   (menu, keys) = (tab.bounding_box(css(".menu")), tab.bounding_box(css(".keys")))
   expect menu.y >= 0.0 and keys.y + keys.height <= menu.y + menu.height
+}
+
+// Those of these parts of a panel that are scrolled out of it, or that lie under an earlier one.
+fn out_of_view(tab: BrowserTab, panel: Str, parts: [Str]) -> List<Text> {
+  wait(1500ms)
+  frame = tab.bounding_box(css(panel))
+  boxes = parts.map(part => tab.bounding_box(css("{panel} {part}")))
+  var hidden = List<Text>()
+  for i, box in boxes {
+    is_inside = box.y >= frame.y and box.y + box.height <= frame.y + frame.height + 0.5
+    if not is_inside or boxes[..i].any(other => other.overlaps(box)) { hidden.push(parts[i]) }
+  }
+
+  hidden
+}
+
+test "on any phone, each screen opens with what it has to say and its buttons in view" {
+  set_time_limit(10m)
+  (width, height) = each((568, 320), (844, 390), (320, 568), (360, 640))
+  tab = open_blank_tab()
+  tab.add_touch_screen()
+  tab.resize(width, height)
+  tab.visit("/")
+  tab.set_frame_rate(10)
+  menu = out_of_view(tab, ".menu", [".river-choice", "hgroup", ".village:has(:checked)"])
+  tab.type("River number", "0")
+  mistake = out_of_view(tab, ".menu", [".river-choice input", ".danger"])
+  tab.type("River number", "12")
+  tab.click("Set off")
+  tab.click("Pause")
+  pause = out_of_view(tab, "dialog", ["footer", "h2", "canvas"])
+  tab.click("Carry on")
+  walk_blindly_across(tab)
+  village = out_of_view(tab, "dialog", ["footer", "hgroup", ".boxes", ".forecast"])
+  tab.click("Start for home")
+  hold(tab, "right", 300ms)
+  walk_blindly_across(tab)
+  home = out_of_view(tab, "dialog", ["footer", "hgroup", ".boxes", ".goals"])
+  expect [menu, mistake, pause, village, home] == [[], [], [], [], []]
 }
