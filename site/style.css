@@ -139,7 +139,8 @@ body { margin: 0 }
   gap: 18px;
   width: 430px;
   max-height: calc(100% - 24px);
-  padding: 28px;
+  --inset: 28px;
+  padding: var(--inset);
   overflow-y: auto;
 }
 .menu h1 {
@@ -177,11 +178,12 @@ body { margin: 0 }
 .village strong { display: block; font: 700 18px / 1.2 var(--font-heading) }
 .village small { color: var(--faded) }
 
-.river-choice { display: flex; align-items: end; gap: 8px }
-.river-choice label { width: 104px; margin: 0 }
+.river-choice { display: flex; flex-wrap: wrap; align-items: end; gap: 8px }
+.river-choice label { width: 104px; margin: 0; white-space: nowrap }
+.river-choice :is(.danger, .keys) { width: 100% }
 .river-choice :is(input, button) { height: 44px }
 .river-choice .icon { width: 44px }
-.river-choice .primary { flex: 1; font-size: 17px; font-weight: 700 }
+.river-choice .primary { flex: 1; min-width: 0; font-size: 17px; font-weight: 700 }
 
 .keys { font-size: 13px; color: var(--faded) }
 .keys ul {
@@ -199,6 +201,8 @@ body { margin: 0 }
 dialog.sheet {
   width: min(640px, 100vw - 20px);
   max-width: none;
+  --inset: 24px;
+  padding: var(--inset);
   background: var(--paper);
   color: var(--ink);
   border: 0;
@@ -211,6 +215,19 @@ dialog.sheet::backdrop { background: rgb(30 20 10 / 0.35); backdrop-filter: none
 .sheet .river-map canvas { width: min(100%, var(--meters-across) * min(8px, 0.95vh)); margin: auto }
 .sheet footer { display: flex; flex-wrap: wrap; justify-content: end; gap: 8px }
 .lessons { margin: 0; padding-left: 18px; font-size: 14px }
+
+/* The browser scrolls to the button that has the focus. So the buttons stay in view, and a panel
+   that's too tall for the screen opens at its top. In a tiny window they'd hide all the rest. */
+@media (min-height: 300px) {
+  .river-choice, .sheet footer {
+    position: sticky;
+    bottom: calc(-1 * var(--inset));
+    margin: -8px calc(-1 * var(--inset));
+    padding: 8px var(--inset);
+    background: var(--paper);
+  }
+}
+.village input { scroll-margin-block: 24px 170px }
 
 .boxes {
   display: grid;
@@ -322,12 +339,26 @@ dialog.sheet::backdrop { background: rgb(30 20 10 / 0.35); backdrop-filter: none
 }
 
 @media (max-width: 759px), (max-height: 730px) {
-  .menu { gap: 12px; padding: 18px }
+  .menu { --inset: 18px; gap: 12px }
   .menu h1 { margin-bottom: 8px; font-size: 42px }
   .menu h1 span { display: inline; font-size: 24px }
   .menu hgroup p { font-size: 14px; line-height: 1.4 }
   .village { padding: 4px 10px }
   .village strong { font-size: 16px }
+}
+
+/* This leaves a phone that's held sideways room for all of a report but its map. */
+@media (max-height: 520px) {
+  dialog.sheet, .menu { --inset: 14px }
+  .menu h1 { margin-bottom: 4px; font-size: 28px }
+  .menu hgroup p { font-size: 13px }
+  .sheet .stack { --gap: 10px }
+  .sheet h2 { font-size: 22px }
+  .boxes li { padding: 12px 0 4px }
+  .boxes li::before { top: 5px }
+  .boxes b { font-size: 20px }
+  .forecast { padding: 6px 12px; font-size: 14px }
+  .goals svg { width: 26px; height: 26px }
 }
 
 /* A short screen has no height to spare for a second row of instruments. */

@@ -170,6 +170,7 @@ test "on any phone, each screen opens with what it has to say and its buttons in
   tab.visit("/")
   tab.set_frame_rate(10)
   menu = out_of_view(tab, ".menu", [".river-choice", "hgroup", ".village:has(:checked)"])
+  instructions = out_of_view(tab, ".menu", [".keys"])
   tab.type("River number", "0")
   mistake = out_of_view(tab, ".menu", [".river-choice input", ".danger"])
   tab.type("River number", "12")
@@ -183,5 +184,5 @@ test "on any phone, each screen opens with what it has to say and its buttons in
   hold(tab, "right", 300ms)
   walk_blindly_across(tab)
   home = out_of_view(tab, "dialog", ["footer", "hgroup", ".boxes", ".goals"])
-  expect [menu, mistake, pause, village, home] == [[], [], [], [], []]
+  expect [menu, instructions, mistake, pause, village, home] == [[], [], [], [], [], []]
 }

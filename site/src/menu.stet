@@ -54,11 +54,11 @@ pub view Menu() {
       <button class="primary" autofocus disabled={@number is none}>
         "Set off"<Icon name={icons.arrow_right}/>
       </button>
+      if @number is none {
+        <p class="danger" role="alert">"Choose a river from 1 to {last_river}."</p>
+      }
+      <Keys/>
     </div>
-    if @number is none {
-      <p class="danger" role="alert">"Choose a river from 1 to {last_river}."</p>
-    }
-    <Keys/>
   </form>
 }
 

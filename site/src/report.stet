@@ -13,7 +13,6 @@ pub view VillageReport() {
   <AlertDialog class="sheet" aria-label="Report" on.close={}>
     <div class="stack">
       <Boxes title="Arrived at {game.village.title}" boxes={game.journey.at_village}/>
-      <RiverMap/>
       <p class="forecast">
         <Icon name={icons.cloud_rain}/>
         <span>
@@ -22,6 +21,7 @@ pub view VillageReport() {
           " on the way home, over the same bed."
         </span>
       </p>
+      <RiverMap/>
       <footer>
         <button type="button" on.click={game.retry_crossing()}>"Restart this crossing"</button>
         <button type="button" class="primary" autofocus on.click={game.start_home()}>
@@ -41,7 +41,6 @@ pub view HomeReport() {
         title="Home from {game.village.title} in {words.clock(game.journey.seconds.floor())}"
         boxes={game.journey.at_home}
       />
-      <RiverMap/>
       <ul class="goals">
         for star in Star.all {
           is_earned = stars.is_earned(star, game.journey)
@@ -54,6 +53,7 @@ pub view HomeReport() {
           </li>
         }
       </ul>
+      <RiverMap/>
       <footer>
         <button type="button" on.click={game.retry_crossing()}>"Restart this crossing"</button>
         <button
