@@ -52,6 +52,15 @@ test "a pause stops the daylight, and lets go of a held key" {
   expect tab.texts(role(:timer)) == ["2:06 until dark"] and position(tab) == [11, 17]
 }
 
+test "Escape pauses again after a pause by the button" {
+  tab = on_the_bank()
+  tab.click("Pause")
+  tab.press("escape")
+  wait(1s)
+  tab.press("escape")
+  expect tab.is_visible("Carry on")
+}
+
 test "Space and the button both work her trunk, and holding Space counts once" {
   tab = on_the_bank()
   tab.key_down("space")
