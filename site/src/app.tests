@@ -1,4 +1,4 @@
-import test_tabs { BrowserTab, css, open_blank_tab, open_tab, role, wait }
+import test_tabs { BrowserTab, becomes_true, css, open_blank_tab, open_tab, role, wait }
 import ./helpers {
   hold, map_color, on_the_bank, position, readings, unsounded, walk_blindly_across,
 }
@@ -59,6 +59,52 @@ test "Escape pauses again after a pause by the button" {
   wait(1s)
   tab.press("escape")
   expect tab.is_visible("Carry on")
+}
+
+// What else the player may be doing when they press a key.
+type Meanwhile = nothing | holding_shift | pointing_at_button | tabbed_to_button
+
+// Presses a key, and says whether her trunk is down, the sound is muted and the game is paused.
+fn effects_of(tab: BrowserTab, key: Str, meanwhile: Meanwhile, button: Str) -> List<Bool> {
+  match meanwhile {
+    :nothing => {}
+    :holding_shift => tab.key_down("shift")
+    :pointing_at_button => tab.hover(button)
+    :tabbed_to_button => while not tab.is_focused(button) { tab.press("tab") }
+  }
+
+  wait(500ms)
+  tab.press(key)
+  [
+    tab.count(css(".trunk.sweeping")) == 1,
+    tab.count(css("[aria-pressed=true]")) == 1,
+    tab.count(css("dialog")) == 1,
+  ]
+}
+
+test "Space, M and Escape each do their one job, whatever else the player is doing" {
+  set_time_limit(5m)
+  var wrong = List<Text>()
+  for (meanwhile, button) in [
+    (Meanwhile.nothing, ""),
+    (Meanwhile.holding_shift, ""),
+    (Meanwhile.pointing_at_button, "Mute"),
+    (Meanwhile.pointing_at_button, "Pause"),
+    (Meanwhile.tabbed_to_button, "Mute"),
+    (Meanwhile.tabbed_to_button, "Pause"),
+  ] {
+    for key in ["space", "m", "escape"] {
+      tab = on_the_bank()
+      if effects_of(tab, key, meanwhile, button) != [key == "space", key == "m", key == "escape"] {
+        wrong.push("{key} while {meanwhile.name} {button}")
+      }
+
+      tab.store(:local, "ballots-across-the-river.muted", none)
+      tab.close()
+    }
+  }
+
+  expect wrong == []
 }
 
 test "Space and the button both work her trunk, and holding Space counts once" {
@@ -194,4 +240,17 @@ test "on any phone, each screen opens with what it has to say and its buttons in
   walk_blindly_across(tab)
   home = out_of_view(tab, "dialog", ["footer", "hgroup", ".boxes", ".goals"])
   expect [menu, instructions, mistake, pause, village, home] == [[], [], [], [], [], []]
+}
+
+test "while the village cheers, M still mutes, and Space presses no button" {
+  set_time_limit(3m)
+  tab = on_the_bank()
+  tab.click("Mute")
+  tab.key_down("up")
+  expect becomes_true(60s, () => position(tab)[0] == 45)
+  wait(500ms)
+  tab.press("space")
+  after_space = tab.attribute("Mute", "aria-pressed")
+  tab.press("m")
+  expect [after_space, tab.attribute("Mute", "aria-pressed")] == ["true", "false"]
 }
