@@ -1,3 +1,4 @@
+import browser
 import widgets/shortcuts { Command }
 import widgets/tooltips { Tooltips }
 import ./controls
@@ -15,29 +16,44 @@ import ./sounds
 // The page learns of the bed only by playing a journey, so no picture or hint can look it up.
 claim never uses Bed.level except [Journey.new, Journey.tick, Journey.start_home, Wader.depth]
 
-type Shortcut = sweep | pause | mute
+type Shortcut = sweep | mute
 
+// She walks whether or not Shift is held, so these work either way too.
 const commands = [
   Command { id: Shortcut.sweep, label: "Lower or lift her trunk", keys: "space" },
-  Command { id: Shortcut.pause, label: "Pause", keys: "escape" },
+  Command { id: Shortcut.sweep, label: "Lower or lift her trunk", keys: "shift+space" },
   Command { id: Shortcut.mute, label: "Mute", keys: "m" },
+  Command { id: Shortcut.mute, label: "Mute", keys: "shift+m" },
 ]
 
 var listener = shortcuts.Listener()
 
 fn press_key(event: KeyEvent) {
-  if game.screen != :playing { return }
+  if game.screen is not :playing | :cheering { return }
   match @listener.press(event, commands) {
     none => controls.press_key(event)
     some(_) if event.repeat => return
-    some(:sweep) => controls.toggle_sweeping()
-    some(:pause) => game.pause()
+    some(:sweep) => if game.screen == :playing { controls.toggle_sweeping() }
     some(:mute) => sounds.toggle_muting()
   }
 }
 
+// This hears a key ahead of the tooltips, which keep Escape from the page's handlers.
+fn intercept_key(event: KeyboardEvent) {
+  if event.key == "Escape" and not event.repeat and game.screen == :playing {
+    // Otherwise the same press would close the dialog that it opens.
+    event.prevent_default()
+    game.pause()
+  }
+}
+
 view Page() {
-  <main class="game light" on.keydown={press_key(event)} on.keyup={controls.release_key(event)}>
+  <main
+    class="game light"
+    on.mount={window.on_keydown(key => intercept_key(key), capture: true)}
+    on.keydown={press_key(event)}
+    on.keyup={controls.release_key(event)}
+  >
     <RiverView/>
     if game.screen == :menu { <Menu/> } else { <Hud/> }
     if game.screen == :paused { <PauseDialog/> }
