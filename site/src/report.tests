@@ -78,3 +78,14 @@ test "on a phone that's held sideways, the report opens with its boxes in view" 
   wait(2s)
   expect tab.bounding_box(css(".boxes")).y >= tab.bounding_box(css("dialog")).y
 }
+
+test "a Space that's still held from the crossing doesn't dismiss the report" {
+  set_time_limit(3m)
+  tab = on_the_bank()
+  tab.key_down("space")
+  tab.click("Lift her trunk")
+  walk_blindly_across(tab)
+  tab.key_repeat("space")
+  tab.key_up("space")
+  expect tab.is_visible("Arrived at Amtola")
+}
