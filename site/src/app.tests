@@ -254,3 +254,61 @@ test "while the village cheers, M still mutes, and Space presses no button" {
   tab.press("m")
   expect [after_space, tab.attribute("Mute", "aria-pressed")] == ["true", "false"]
 }
+
+// Whether the repeats of a key that's already down, and letting it go, leave the page as it is.
+fn does_no_more(tab: BrowserTab, key: Str) -> Bool {
+  shown = tab.screen()
+  var is_same = true
+  for _ in 0..2 {
+    tab.key_repeat(key)
+    is_same = is_same and tab.screen() == shown
+  }
+
+  tab.key_up(key)
+  is_same and tab.screen() == shown
+}
+
+test "holding Enter or Escape does no more than pressing it, on any control" {
+  set_time_limit(5m)
+  var repeating = List<Text>()
+  for key in ["enter", "escape"] {
+    for (is_paused, control) in [
+      (false, "Mute"),
+      (false, "Pause"),
+      (false, "Sweep her trunk"),
+      (true, "Carry on"),
+      (true, "Restart this crossing"),
+      (true, "Choose a river"),
+    ] {
+      tab = on_the_bank()
+      if is_paused { tab.click("Pause") }
+      tab.focus(control)
+      tab.key_down(key)
+      if not does_no_more(tab, key) { repeating.push("{key} on {control}") }
+      tab.close()
+    }
+  }
+
+  expect repeating == []
+}
+
+test "no key that's held as she arrives dismisses either report" {
+  set_time_limit(10m)
+  key = each("space", "enter", "escape")
+  tab = on_the_bank()
+  tab.resize(480, 480)
+  for landing in [45, 11] {
+    tab.key_down("up")
+    expect becomes_true(60s, () => position(tab)[0] == landing)
+    wait(500ms)
+    tab.key_up("up")
+    tab.key_down(key)
+    wait(2s)
+    expect tab.count(css(".boxes")) == 1 and does_no_more(tab, key)
+
+    // A fresh press still moves on.
+    tab.press("enter")
+    expect tab.count(css("dialog")) == 0
+    hold(tab, "right", 300ms)
+  }
+}
