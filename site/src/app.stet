@@ -38,9 +38,12 @@ fn press_key(event: KeyEvent) {
   }
 }
 
-// This hears a key ahead of the tooltips, which keep Escape from the page's handlers.
+// This hears a key ahead of the dialogs and the tooltips, which keep it from the page's handlers.
 fn intercept_key(event: KeyboardEvent) {
-  if event.key == "Escape" and not event.repeat and game.screen == :playing {
+  if event.repeat {
+    // A key that's still held from one screen mustn't dismiss the next.
+    if event.key is " " | "Escape" { event.prevent_default() }
+  } else if event.key == "Escape" and game.screen == :playing {
     // Otherwise the same press would close the dialog that it opens.
     event.prevent_default()
     game.pause()
