@@ -84,3 +84,12 @@ test "she stops when a touch is interrupted" {
   wait(3s)
   expect 12 <= position(tab)[0] <= 13
 }
+
+test "she keeps following a finger after another has brushed the screen" {
+  tab = on_the_bank()
+  tab.finger_down(css(".scene"), 800.0, 300.0)
+  tab.finger_down(css(".scene"), 450.0, 480.0, finger: 2)
+  tab.finger_up(finger: 2)
+  wait(2s)
+  expect position(tab)[0] >= 14
+}
