@@ -1,4 +1,4 @@
-import test_tabs { css, wait }
+import test_tabs { BrowserTab, css, wait }
 import ./helpers { hold, on_the_bank, position, readings }
 
 with test_tabs
@@ -92,4 +92,36 @@ test "she keeps following a finger after another has brushed the screen" {
   tab.finger_up(finger: 2)
   wait(2s)
   expect position(tab)[0] >= 14
+}
+
+// These three fingers are ahead of her, upstream of her and downstream of her.
+fn put_down(tab: BrowserTab, finger: Int) {
+  (x, y) = [(800.0, 300.0), (380.0, 130.0), (380.0, 480.0)][finger - 1]
+  tab.finger_down(css(".scene"), x, y, finger: finger)
+}
+
+fn where_she_goes(pressed: [Int], lifted: [Int]) -> List<Int> {
+  tab = on_the_bank()
+  for finger in pressed { put_down(tab, finger) }
+  for finger in lifted { tab.finger_up(finger: finger) }
+  wait(2s)
+  reached = position(tab)
+  tab.close()
+  reached
+}
+
+test "whichever fingers come and go, she follows the latest one that's still down" {
+  set_time_limit(5m)
+  lifted = each<List<Int>>([], [1], [2], [3], [1, 3], [3, 2], [2, 1], [2, 3, 1])
+  latest = [1, 2, 3].last_where(finger => not lifted.has(finger))
+  expected = if latest is some(finger) { where_she_goes([finger], []) } else { [10, 17] }
+  expect where_she_goes([1, 2, 3], lifted) == expected
+  expect (expected == [10, 17]) == (latest is none)
+}
+
+test "only the mouse's main button leads her or works her trunk" {
+  tab = on_the_bank()
+  tab.right_click(each(css(".scene"), "Sweep her trunk"))
+  wait(1s)
+  expect position(tab) == [10, 17] and tab.is_visible("Sweep her trunk")
 }
