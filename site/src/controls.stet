@@ -20,9 +20,11 @@ table command_for(code: Str) -> Command? {
 data Touch { pointer_id: Int, pixel: Vector }
 
 var held_keys = Set<Text>()
-var touch: Touch? = none
 
-// The point in the world that's under a pressed pointer.
+// The pointers that are down, in the order that they were pressed.
+var touches = List<Touch>()
+
+// The point in the world that's under the latest of them.
 var lead: Vector? = none
 
 pub var is_sweeping = false
@@ -36,30 +38,32 @@ pub fn press_key(event: KeyEvent) {
 pub fn release_key(event: KeyEvent) { @held_keys.swap_remove(event.code) }
 
 pub fn press_pointer(event: PointerEvent) {
-  if event.button == 0 { @touch = touch_of(event) }
+  if event.button != 0 { return }
+  release_pointer(event)
+  @touches.push(touch_of(event))
 }
 
 pub fn move_pointer(event: PointerEvent) {
-  if @touch?.pointer_id == event.id { @touch = touch_of(event) }
+  if @touches.find_where(it => it.pointer_id == event.id) is some(i) {
+    @touches[i] = touch_of(event)
+  }
 }
 
-pub fn release_pointer(event: PointerEvent) {
-  if @touch?.pointer_id == event.id { @touch = none }
-}
+pub fn release_pointer(event: PointerEvent) { @touches.retain(it => it.pointer_id != event.id) }
 
 fn touch_of(event: PointerEvent) -> Touch {
   Touch { pointer_id: event.id, pixel: Vector { x: event.x, y: event.y } }
 }
 
 // The world moves under a pointer that's held still, so this is called on every frame.
-pub fn look_through(camera: Camera) { @lead = @touch.map(it => camera.to_world(it.pixel)) }
+pub fn look_through(camera: Camera) { @lead = @touches.last().map(it => camera.to_world(it.pixel)) }
 
 pub fn lift_trunk() { @is_sweeping = false }
 pub fn toggle_sweeping() { @is_sweeping = not @is_sweeping }
 
 pub fn let_go() {
   @held_keys = Set<Text>()
-  @touch = none
+  @touches = []
   @lead = none
 }
 

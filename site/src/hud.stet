@@ -58,7 +58,7 @@ view TrunkButton() {
   <button
     class="trunk"
     class.sweeping={controls.is_sweeping}
-    on.pointerdown={controls.toggle_sweeping()}
+    on.pointerdown={if event.button == 0 { controls.toggle_sweeping() }}
     on.click={if event.click_count == 0 { controls.toggle_sweeping() }}
   >
     <Icon name={icons.radar}/>
