@@ -1,7 +1,12 @@
 import fnv
 import ./depth { Rise, depth_over, is_too_deep }
+import ./footing
 import ./grid { Column, Row, square_at }
+import ./journey { Journey, Orders }
+import ./pilot
+import ./stars
 import ./surface { landing_meters }
+import ./vector { turn_between }
 import ./village { last_river }
 
 // The numbers of a village's rivers that break a rule. It tries every one that a player can choose.
@@ -55,6 +60,56 @@ test "every river has a ford, even in flood" {
   })
 
   expect impassable == []
+}
+
+// The line of each ford in turn, joined along the middle of the banks and the sandbars.
+fn way_over(layout: Layout) -> List<Vector> {
+  var way = List<Vector>()
+  for i, channel in layout.surface.channels {
+    ford = layout.crossings[i].ford.path
+    way.push(Vector { x: channel.middle - 15.5, y: ford[0].y })
+    way.extend(ford)
+    way.push(Vector { x: channel.middle + 15.5, y: ford[ford.size - 1].y })
+  }
+
+  way
+}
+
+// Steers her along a line by the keys, ten times a second, and angles her against her slide.
+fn steer_along(edit journey: Journey, line: [Vector]) {
+  for i in 1..line.size {
+    (from, to) = (line[i - 1], line[i])
+    while journey.is_under_way() and journey.daylight_left() > 0.0 {
+      left = (to - journey.wader.position).length()
+      if left < 1.2 { break }
+      aim = to + (from - to) * (max(left - 1.5, 0.0) / (from - to).length())
+      course = aim - journey.wader.position
+      stride = course * (footing.walking_speed(journey.wader.depth()) / course.length())
+      turn = turn_between(journey.heading, (stride - Vector { y: journey.sliding_speed() }).angle())
+      orders = Orders {
+        turn: if turn.abs() < 0.1 { 0.0 } else { turn.sign() },
+        pace: if turn.abs() < 1.2 { 1.0 } else { 0.0 },
+      }
+
+      pilot.advance_a_tenth(edit journey, orders)
+    }
+  }
+}
+
+// A row of shallow squares isn't enough, since the current could still sweep her off it.
+test "a player who knows where the fords are can win all three stars on every river" {
+  set_time_limit(15m)
+  unwon = rivers_breaking(each(Village.all), (river, layout) => {
+    var journey = Journey(river)
+    way = way_over(layout)
+    village = Vector { x: river.surface.width(), y: way[way.size - 1].y }
+    steer_along(edit journey, [journey.wader.position] + way + [village])
+    journey.start_home()
+    steer_along(edit journey, [journey.wader.position] + way.reversed() + [Vector { y: way[0].y }])
+    stars.count_earned(journey) == 3
+  })
+
+  expect unwon == []
 }
 
 // The way out keeps to the shortcut's top, and the way home may also try its slopes.
