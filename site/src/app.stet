@@ -16,6 +16,9 @@ import ./sounds
 // The page learns of the bed only by playing a journey, so no picture or hint can look it up.
 claim never uses Bed.level except [Journey.new, Journey.tick, Journey.start_home, Wader.depth]
 
+// Nor can one look ahead by playing a copy of the journey.
+claim never uses Journey.tick except [game.tick_journey]
+
 type Shortcut = sweep | mute
 
 // She walks whether or not Shift is held, so these work either way too.

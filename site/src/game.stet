@@ -5,7 +5,7 @@ import ./drawing/effects { Effects }
 import ./mahout { Mahout }
 import ./records
 import ./rules/frame { Frame }
-import ./rules/journey { Journey }
+import ./rules/journey { Event, Journey, Orders }
 import ./rules/riverbed { River }
 import ./rules/stars
 import ./rules/village { RiverNumber, Village, first_river }
@@ -104,7 +104,7 @@ task bring_report {
 fn advance(frame: Frame) {
   orders = controls.orders(@journey)
   for _ in 0..frame.ticks {
-    for event in @journey.tick(frame.tick_seconds, orders) {
+    for event in tick_journey(frame, orders) {
       @effects.show(event, @journey)
       @mahout.notice(event, @journey)
       sounds.play(event, @journey)
@@ -113,6 +113,10 @@ fn advance(frame: Frame) {
 
   @effects.advance(frame.seconds(), @journey, orders.turn.clamp(-1.0, 1.0))
   @mahout.look_around(frame.seconds(), @journey, orders.is_sweeping)
+}
+
+fn tick_journey(frame: Frame, orders: Orders) -> List<Event> {
+  @journey.tick(frame.tick_seconds, orders)
 }
 
 // A key that's let go in another window is never reported, so the game waits for the player.
