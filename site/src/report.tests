@@ -89,3 +89,14 @@ test "a Space that's still held from the crossing doesn't dismiss the report" {
   tab.key_up("space")
   expect tab.is_visible("Arrived at Amtola")
 }
+
+// This river happens to be shallow enough to walk straight across.
+test "a star goes to the village where it was won" {
+  set_time_limit(5m)
+  tab = on_the_bank("/?village=bogoli&river=594")
+  tab.resize(480, 480)
+  walk_blindly_across(tab)
+  tab.reload()
+  expect tab.count(css(".village:has([aria-label=Bogoli]) .earned")) == 1
+    and tab.count(css(".earned")) == 1
+}
