@@ -63,8 +63,8 @@ pub fn Wader.feel(edit self, point: Vector) {
 // square that she's in.
 pub fn Wader.step(edit self, to: Vector) -> Step {
   spec target = square_at(to)
-  spec is_to_brink =
-    to.y > (old @position).y and (old self).is_barred_from(square_at(past_brink(to)))
+  spec downstream = square_at(Vector { x: to.x, y: to.y + 0.75 })
+  spec is_to_brink = to.y > (old @position).y and (old self).is_barred_from(downstream)
   claim (result == :taken) == not ((old self).is_barred_from(target) or is_to_brink)
   claim match result {
     :taken => has_moved(old self, self, to)
@@ -74,14 +74,13 @@ pub fn Wader.step(edit self, to: Vector) -> Step {
   // A step onto ground that's on the map never wets another box.
   claim if (old @soundings).has(target) { @deepest == old @deepest or not is_too_deep(@deepest) }
 
-  (square, below) = (square_at(to), square_at(past_brink(to)))
+  square = square_at(to)
+  below = square_at(Vector { x: to.x, y: to.y + brink_meters })
   if @balks_at(square) { return :refused(square) }
   if to.y > @position.y and @balks_at(below) { return :refused(below) }
   @carry(to)
   :taken
 }
-
-fn past_brink(point: Vector) -> Vector { Vector { x: point.x, y: point.y + brink_meters } }
 
 fn Wader.balks_at(self, square: Square) -> Bool {
   square != @square and @charted_depth(square) is some(depth) and is_too_deep(depth)
