@@ -75,6 +75,7 @@ body { margin: 0 }
   border-radius: 3px;
   box-shadow: inset 0 0 0 1px rgb(0 0 0 / 0.2);
 }
+.legend .flood-mark { background: linear-gradient(225deg, currentColor 45%, var(--faded) 0) }
 
 .hud > header { grid-area: bar; display: flex; align-items: start; gap: 8px }
 .hud > header button {

@@ -4,6 +4,7 @@
 import test_tabs { BrowserTab, TestColor, becomes_true, css, open_tab, wait }
 import ./rules/journey { Journey, Orders }
 import ./rules/pilot { Pilot, advance_a_tenth }
+import ./rules/vector { Vector }
 
 pub fn on_the_bank(address: Str = "/") -> BrowserTab {
   tab = open_tab(address)
@@ -36,12 +37,19 @@ pub fn walk_blindly_across(tab: BrowserTab) {
 pub fn readings(tab: BrowserTab) -> List<Text> { tab.texts(css(".load dd")) }
 
 // The color of a square on one of Amtola's maps, which show 44 m of the 56 m from side to side.
-pub fn map_color(tab: BrowserTab, column: Int, row: Int, map: Str = ".chart canvas") -> Text {
+// It's read at `offset` meters from the square's center.
+pub fn map_color(
+  tab: BrowserTab,
+  column: Int,
+  row: Int,
+  map: Str = ".chart canvas",
+  offset: Vector = Vector {},
+) -> Text {
   scale = tab.bounding_box(css(map)).width / 44.0
   color = tab.color_at(
     css(map),
-    (1.5 * F64(column) + 0.75 - 6.0) * scale,
-    (1.5 * F64(row) + 0.75) * scale,
+    (1.5 * F64(column) + 0.75 + offset.x - 6.0) * scale,
+    (1.5 * F64(row) + 0.75 + offset.y) * scale,
   )
   hex_of(color)
 }
@@ -49,6 +57,10 @@ pub fn map_color(tab: BrowserTab, column: Int, row: Int, map: Str = ".chart canv
 pub fn hex_of(color: TestColor) -> Text { "#{color.r.hex(2)}{color.g.hex(2)}{color.b.hex(2)}" }
 
 pub const unsounded = "#dcc69a"
+pub const flood_mark = "#ffd83d"
+
+// Where a square's flood mark is, from its center.
+pub const marked_corner = Vector { x: 0.48, y: -0.48 }
 
 // Plays a crossing on the keys, as the pilot would. `shadow` is moved on in step with the page, so
 // that the pilot has something to look at.

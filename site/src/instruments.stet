@@ -2,7 +2,7 @@
 import browser
 import ./drawing/gauge
 import ./drawing/map
-import ./drawing/soundings { Band }
+import ./drawing/soundings { Band, flood_mark_color }
 import ./game
 import ./river_view { scenery_time }
 import ./rules/depth { in_meters }
@@ -58,6 +58,9 @@ pub view RiverMap() {
       <ul class="legend">
         for band in Band.all {
           <li><i style.background-color={band.color}></i>{band.meaning}</li>
+        }
+        if game.journey.stage is :outward | :at_village {
+          <li><i class="flood-mark" style.color={flood_mark_color}></i>"Drowns in flood"</li>
         }
       </ul>
       if @rise > 0 {

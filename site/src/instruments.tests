@@ -1,5 +1,10 @@
 import test_tabs { BrowserTab, becomes_true, css, wait }
-import ./helpers { hold, map_color, on_the_bank, position, readings, unsounded }
+import ./helpers {
+  flood_mark, hold, map_color, marked_corner, on_the_bank, position, readings, unsounded,
+  pilot_across,
+}
+import ./rules/journey { Journey }
+import ./rules/riverbed { River }
 
 with test_tabs
 
@@ -53,4 +58,37 @@ test "a hole shows in the river only once she has felt it" {
   after = tab.color_at(css(".scene"), 462.0, 340.0)
   expect before.g > before.b + 30 and before.g > 95
   expect after.r > 140 and after.g < 70
+}
+
+// Of 1.4, 1.7 and 2.1 m, which she has felt, and 1.7 m, which she hasn't, those that have a mark.
+fn marks_on(tab: BrowserTab, map: Str) -> List<Bool> {
+  [(16, 11), (16, 12), (17, 11), (13, 9)].map(((column, row)) => {
+    map_color(tab, column, row, map: map, offset: marked_corner) == flood_mark
+  })
+}
+
+test "every map marks a felt square that the flood will drown, until she starts for home" {
+  set_time_limit(5m)
+  tab = on_the_bank()
+  tab.resize(1000, 800)
+  hold(tab, "up", 5200ms)
+  tab.press("space")
+  wait(3s)
+  tab.press("space")
+  expect marks_on(tab, ".chart canvas") == [false, true, false, false]
+  expect map_color(tab, 16, 12) == "#2a6fb5" and tab.is_visible("Drowns in flood")
+  tab.press("escape")
+  expect marks_on(tab, "dialog canvas") == [false, true, false, false]
+  tab.click("Restart this crossing")
+  wait(1s)
+  expect marks_on(tab, ".chart canvas") == [false, false, false, false]
+
+  // The pilot feels all four.
+  var shadow = Journey(River(:amtola, 12))
+  pilot_across(tab, edit shadow)
+  expect marks_on(tab, "dialog canvas") == [false, true, false, true]
+  tab.click("Start for home")
+  wait(1s)
+  expect marks_on(tab, ".chart canvas") == [false, false, false, false]
+  expect not tab.is_visible("Drowns in flood")
 }

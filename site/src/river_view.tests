@@ -2,8 +2,11 @@
 // says where things should be.
 import test_tabs { BrowserTab, TestColor, css, wait }
 import ./drawing/soundings { band_of }
-import ./helpers { hex_of, on_the_bank, walk_blindly_across }
+import ./helpers {
+  flood_mark, hex_of, marked_corner, on_the_bank, pilot_across, walk_blindly_across,
+}
 import ./rules/depth { Depth }
+import ./rules/grid { every_square }
 import ./rules/journey { Orders }
 import ./rules/pilot { advance_a_tenth }
 import ./rules/riverbed { River }
@@ -105,4 +108,19 @@ test "both pictures paint each box as dry or wet, just as it is" {
   cross_blindly(tab, edit shadow)
   expect boxes_on_her_back(tab, shadow) == "wet wet wet wet wet dry"
   expect boxes_at_her_side(tab) == "wet wet wet wet wet dry"
+}
+
+test "the water has a mark on each felt square from 1.6 to 1.8 m, and on no other" {
+  set_time_limit(5m)
+  tab = on_the_bank()
+  var shadow = Journey(River(:amtola, 12))
+  pilot_across(tab, edit shadow)
+  view_from = settled_camera(tab, shadow)
+  in_view = every_square().filter(square => view_from.sees(square.center(), -0.75))
+  marked = in_view.filter(square => {
+    hex_of(color_in_world(tab, view_from, square.center() + marked_corner)) == flood_mark
+  })
+
+  expect marked.size >= 10
+  expect marked == in_view.filter(square => 16 <= (shadow.wader.soundings.get(square) else 0) <= 18)
 }

@@ -38,6 +38,7 @@ pub fn draw(pen: Pen, journey: Journey, pixels_across: F64) {
     brush.slab(pen, square.center(), side, side, soundings.band_of(depth).color, corner: 0.2)
   })
 
+  soundings.draw_flood_marks(pen, journey)
   pen.set_line_dash([0.1, 0.8])
   draw_track(pen, journey.track_out, "#2c2722")
   pen.set_line_dash([])

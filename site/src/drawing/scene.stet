@@ -21,7 +21,7 @@ pub fn draw(pen: Pen, journey: Journey, effects: Effects, camera: Camera, time: 
   water.draw(pen, journey.surface, flooded_meters(journey.wader.rise), camera, time)
   bridge.draw(pen, journey.surface, camera)
   settlements.draw(pen, journey, camera, time)
-  soundings.draw(pen, journey.wader, effects, camera)
+  soundings.draw(pen, journey, effects, camera)
   elephant.draw(pen, journey, effects, time)
   land.draw_trees(pen, journey.surface, camera, time)
   weather.draw(pen, journey, camera, time)

@@ -1,16 +1,20 @@
 // The depths that she has felt, written on the water.
 import browser
 import ../rules/depth { Depth, in_meters, is_too_deep }
+import ../rules/flood
 import ../rules/footing
 import ../rules/grid { Square, square_meters }
+import ../rules/journey { Journey }
 import ../rules/vector { Vector }
 import ../rules/wader { Wader }
-import ./brush { Pen }
+import ./brush { Pen, at }
 import ./camera { Camera }
 import ./effects { Effects, ripple_seconds }
 
 // The side of the tile that marks a square, in meters.
 pub const side = square_meters - 0.1
+
+pub const flood_mark_color = "#ffd83d"
 
 pub table Band | meaning: Str | color: Literal | ink: Literal {
   firm         | "Firm"       | "#cdeedd"      | "#17423c"
@@ -50,17 +54,18 @@ pub spec fn is_true_tile(wader: Wader, center: Vector, color: Str) -> Bool {
   }
 }
 
-pub fn draw(pen: Pen, wader: Wader, effects: Effects, camera: Camera) {
+pub fn draw(pen: Pen, journey: Journey, effects: Effects, camera: Camera) {
   // Each number on the water is in a square that she has felt, and is its depth in today's river.
   claim before brush.label(_, text, center, _, _) {
     any square: Square {
       identical(center, square.center())
-        and wader.charted_depth(square) is some(depth)
+        and journey.wader.charted_depth(square) is some(depth)
         and text == in_meters(depth)
     }
   }
 
-  draw_depths(pen, wader, camera)
+  draw_depths(pen, journey.wader, camera)
+  draw_flood_marks(pen, journey)
   if effects.balk is some(balk) {
     flash = 0.6 * (balk.age * 8.0).sin().abs()
     brush.slab(pen, balk.square.center(), side, side, "rgb(255 120 100 / {flash})", corner: 0.28)
@@ -85,4 +90,18 @@ fn draw_depths(pen: Pen, wader: Wader, camera: Camera) {
     pen.global_alpha = 1
     brush.label(pen, in_meters(depth), center, 0.48, band.ink)
   })
+}
+
+pub fn draw_flood_marks(pen: Pen, journey: Journey) {
+  claim before draw_flood_mark(_, square) { flood.drowns(journey, square) }
+
+  for square, _ in journey.wader.soundings {
+    if flood.drowns(journey, square) { draw_flood_mark(pen, square) }
+  }
+}
+
+// It takes one corner of the tile, which leaves the number and most of the color in view.
+fn draw_flood_mark(pen: Pen, square: Square) {
+  corner = square.center() + at(side, -side) / 2.0
+  brush.polygon(pen, [corner, corner - at(0.7, 0.0), corner + at(0.0, 0.7)], flood_mark_color)
 }

@@ -12,6 +12,11 @@ pub type Column = Int where 0 <= it < max_columns
 pub type Row = Int where 0 <= it < row_count
 pub data Square { column: Column, row: Row }
 
+// The squares of each column in turn.
+pub fn every_square() -> List<Square> {
+  List.filled_by(max_columns * row_count, i => Square { column: i / row_count, row: i % row_count })
+}
+
 pub fn is_on_grid(point: Vector) -> Bool {
   0.0 <= point.x < square_meters * F64(max_columns) and 0.0 <= point.y < reach_meters
 }

@@ -10,6 +10,17 @@ fn over_flat_bed(level: Level) -> Journey {
   Journey(River { surface: River(:amtola, 1).surface, bed })
 }
 
+// She's still on the home bank, but has felt just these squares.
+pub fn having_felt(take river: River, squares: [Square]) -> Journey {
+  var journey = Journey(river)
+  for square in squares { journey.wader.feel(square.center()) }
+  journey
+}
+
+pub fn along_row(row: Int, first: Int, last: Int) -> List<Square> {
+  List.filled_by(last - first + 1, i => Square { column: first + i, row })
+}
+
 fn run(edit journey: Journey, seconds: Int, orders: Orders) -> List<Event> {
   var events = List<Event>()
   for _ in 0..seconds * 50 { events.append(journey.tick(0.02, orders)) }

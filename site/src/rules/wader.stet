@@ -46,7 +46,15 @@ pub fn Wader.charted_depth(self, square: Square) -> Depth? {
   claim (result is none) == not @soundings.has(square)
   claim if result is some(depth) { depth == depth_over(@bed.level(square), @rise) }
 
-  depth_over(try @soundings.get(square), @rise)
+  @charted_depth_at(square, @rise)
+}
+
+// How deep it says that a square is with the river at another height.
+pub fn Wader.charted_depth_at(self, square: Square, rise: Rise) -> Depth? {
+  claim (result is none) == not @soundings.has(square)
+  claim if result is some(depth) { depth == depth_over(@bed.level(square), rise) }
+
+  depth_over(try @soundings.get(square), rise)
 }
 
 // She feels the bed at a point, and its square goes on the map.
