@@ -42,6 +42,21 @@ pub spec fn Square.touches(self, other: Square) -> Bool {
   (@column - other.column).abs() <= 1 and (@row - other.row).abs() <= 1
 }
 
+pub spec fn Square.shares_side_with(self, other: Square) -> Bool {
+  (@column - other.column).abs() + (@row - other.row).abs() == 1
+}
+
+pub fn Square.neighbors(self) -> List<Square> {
+  claim every other: Square { result.has(other) == @shares_side_with(other) }
+
+  var found = List<Square>()
+  if @column + 1 < max_columns { found.push(Square { ..self, column: @column + 1 }) }
+  if @row > 0 { found.push(Square { ..self, row: @row - 1 }) }
+  if @row + 1 < row_count { found.push(Square { ..self, row: @row + 1 }) }
+  if @column > 0 { found.push(Square { ..self, column: @column - 1 }) }
+  found
+}
+
 pub proof fn near_points_touch(a: Vector, b: Vector) {
   require is_on_grid(b)
   require (a.x - b.x).abs() <= 0.2 and (a.y - b.y).abs() <= 0.2

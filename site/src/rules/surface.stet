@@ -62,6 +62,11 @@ pub fn Surface.offshore(self, point: Vector) -> F64 {
   farthest
 }
 
+// How many channels lie between the home bank and a point on land.
+pub fn Surface.channels_before(self, point: Vector) -> Int {
+  @channels.count(channel => channel.middle < point.x)
+}
+
 // The current in centimeters a second, which slackens toward the shores.
 pub fn Surface.current_at(self, point: Vector) -> F64 {
   claim 0.0 <= result <= 200.0
