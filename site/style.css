@@ -76,6 +76,7 @@ body { margin: 0 }
   box-shadow: inset 0 0 0 1px rgb(0 0 0 / 0.2);
 }
 .legend .flood-mark { background: linear-gradient(225deg, currentColor 45%, var(--faded) 0) }
+.legend .way { width: 14px; height: 4px; background: currentColor; box-shadow: 0 0 0 1.5px #fff }
 
 .hud > header { grid-area: bar; display: flex; align-items: start; gap: 8px }
 .hud > header button {

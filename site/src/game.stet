@@ -8,7 +8,9 @@ import ./rules/frame { Frame }
 import ./rules/journey { Event, Journey, Orders }
 import ./rules/riverbed { River }
 import ./rules/stars
+import ./rules/survey { Survey }
 import ./rules/village { RiverNumber, Village, first_river }
+import ./rules/ways
 import ./sounds
 
 pub type Screen = menu | playing | paused | cheering | report
@@ -19,6 +21,11 @@ pub var river_number = river_in_address()
 pub var journey = Journey(River(village_in_address(), river_in_address()))
 pub var effects = Effects {}
 pub var mahout = Mahout()
+
+// The journey changes on every frame, and the survey only with a new sounding, so the search for
+// the ways runs only then.
+live survey = Survey.of(@journey)
+pub live known_ways = ways.best_ways(@survey)
 
 // The journey as it was when this crossing began.
 var checkpoint: Journey? = none

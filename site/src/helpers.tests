@@ -57,6 +57,7 @@ pub fn map_color(
 pub fn hex_of(color: TestColor) -> Text { "#{color.r.hex(2)}{color.g.hex(2)}{color.b.hex(2)}" }
 
 pub const unsounded = "#dcc69a"
+pub const way_line = "#12873c"
 pub const flood_mark = "#ffd83d"
 
 // Where a square's flood mark is, from its center.

@@ -2,7 +2,7 @@
 import browser
 import ./drawing/gauge
 import ./drawing/map
-import ./drawing/soundings { Band, flood_mark_color }
+import ./drawing/soundings { Band, flood_mark_color, way_color }
 import ./game
 import ./river_view { scenery_time }
 import ./rules/depth { in_meters }
@@ -62,6 +62,7 @@ pub view RiverMap() {
         if game.journey.stage is :outward | :at_village {
           <li><i class="flood-mark" style.color={flood_mark_color}></i>"Drowns in flood"</li>
         }
+        <li><i class="way" style.color={way_color}></i>"Known way"</li>
       </ul>
       if @rise > 0 {
         <p>"Depths include the {in_meters(@rise)} m rise."</p>
@@ -74,7 +75,7 @@ fn animate_map(canvas: HTMLCanvasElement) {
   pen = canvas.get_context("2d") else return
   loop {
     // It's drawn at twice the size that it's shown, which is sharp on any screen.
-    map.draw(pen, game.journey, 2.0 * F64(max(canvas.client_width, 120)))
+    map.draw(pen, game.journey, game.known_ways, 2.0 * F64(max(canvas.client_width, 120)))
     await sleep(100ms)
   }
 }

@@ -1,10 +1,11 @@
 import test_tabs { BrowserTab, becomes_true, css, wait }
 import ./helpers {
   flood_mark, hold, map_color, marked_corner, on_the_bank, position, readings, unsounded,
-  pilot_across,
+  pilot_across, walk_blindly_across, way_line,
 }
 import ./rules/journey { Journey }
 import ./rules/riverbed { River }
+import ./rules/vector { Vector }
 
 with test_tabs
 
@@ -91,4 +92,30 @@ test "every map marks a felt square that the flood will drown, until she starts 
   wait(1s)
   expect marks_on(tab, ".chart canvas") == [false, false, false, false]
   expect not tab.is_visible("Drowns in flood")
+}
+
+// Whether the line of a way crosses from column 11 to column 12, in rows 10, 11 and 12.
+fn lines_on(tab: BrowserTab, map: Str) -> List<Bool> {
+  [10, 11, 12].map(row => map_color(tab, 11, row, map: map, offset: Vector { x: 0.75 }) == way_line)
+}
+
+// Row 11 of this river happens to be a ford, even in flood.
+test "a way is on every map as soon as it's known, and goes with its soundings" {
+  set_time_limit(5m)
+  tab = on_the_bank("/?village=amtola&river=11")
+  tab.resize(1000, 800)
+  tab.key_down("up")
+  expect becomes_true(30s, () => position(tab)[0] >= 37)
+  expect lines_on(tab, ".chart canvas") == [false, false, false]
+  expect becomes_true(5s, () => position(tab)[0] >= 41)
+  expect lines_on(tab, ".chart canvas") == [false, true, false]
+  tab.press("escape")
+  tab.key_up("up")
+  expect lines_on(tab, "dialog canvas") == [false, true, false]
+  tab.click("Carry on")
+  walk_blindly_across(tab)
+  expect lines_on(tab, "dialog canvas") == [false, true, false]
+  tab.click("Restart this crossing")
+  wait(1s)
+  expect lines_on(tab, ".chart canvas") == [false, false, false]
 }

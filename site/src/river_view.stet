@@ -37,7 +37,7 @@ fn animate(canvas: HTMLCanvasElement) {
     last_frame = now
     controls.look_through(camera)
     brush.fit(pen, camera.screen, min(window.device_pixel_ratio, 2.0))
-    scene.draw(pen, game.journey, game.effects, camera, scenery_time(now))
+    scene.draw(pen, game.journey, game.known_ways, game.effects, camera, scenery_time(now))
   }
 }
 

@@ -124,3 +124,28 @@ test "the water has a mark on each felt square from 1.6 to 1.8 m, and on no othe
   expect marked.size >= 10
   expect marked == in_view.filter(square => 16 <= (shadow.wader.soundings.get(square) else 0) <= 18)
 }
+
+fn is_way_green(color: TestColor) -> Bool { color.g > color.r + 80 and color.g > color.b + 40 }
+
+// The colors along the middle of row 11, every 4 cm for 80 cm from a point.
+fn colors_from(tab: BrowserTab, view_from: Camera, x: F64) -> List<TestColor> {
+  List.filled_by(21, i => color_in_world(tab, view_from, at(x + 0.04 * F64(i), 17.25)))
+}
+
+// Row 11 of this river happens to be a ford, even in flood.
+test "a way is on the water only on the way home, where it hides no depth" {
+  set_time_limit(5m)
+  tab = on_the_bank("/?village=amtola&river=11")
+  var shadow = Journey(River(:amtola, 11))
+  cross_blindly(tab, edit shadow)
+  expect not colors_from(tab, settled_camera(tab, shadow), 34.1).any(is_way_green)
+  tab.click("Start for home")
+  shadow.start_home()
+  view_from = settled_camera(tab, shadow)
+  expect colors_from(tab, view_from, 34.1).count(is_way_green) >= 14
+
+  // The number in column 24 is in dark ink on a pale tile.
+  number = colors_from(tab, view_from, 36.35)
+  expect not number.any(is_way_green)
+  expect number.any(color => color.g < 90) and number.any(color => color.g > 170)
+}

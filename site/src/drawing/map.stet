@@ -4,6 +4,7 @@ import ../rules/grid { reach_meters }
 import ../rules/journey { Journey }
 import ../rules/surface { Surface, flooded_meters }
 import ../rules/vector { Vector }
+import ../rules/ways { Way }
 import ./brush { Pen, at }
 import ./elephant
 import ./soundings { side }
@@ -16,7 +17,7 @@ const paper = "#f3e7c9"
 
 pub fn meters_across(surface: Surface) -> F64 { surface.width() - 2.0 * margin_meters }
 
-pub fn draw(pen: Pen, journey: Journey, pixels_across: F64) {
+pub fn draw(pen: Pen, journey: Journey, ways: [Way?], pixels_across: F64) {
   claim before brush.slab(_, center, _, _, color) {
     color == paper or soundings.is_true_tile(journey.wader, center, color)
   }
@@ -39,6 +40,7 @@ pub fn draw(pen: Pen, journey: Journey, pixels_across: F64) {
   })
 
   soundings.draw_flood_marks(pen, journey)
+  soundings.draw_ways(pen, ways, 0.42)
   pen.set_line_dash([0.1, 0.8])
   draw_track(pen, journey.track_out, "#2c2722")
   pen.set_line_dash([])

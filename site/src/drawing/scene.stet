@@ -2,6 +2,7 @@
 import browser
 import ../rules/journey { Journey }
 import ../rules/surface { flooded_meters }
+import ../rules/ways { Way }
 import ./bridge
 import ./brush { Pen }
 import ./camera { Camera }
@@ -13,7 +14,7 @@ import ./soundings
 import ./water
 import ./weather
 
-pub fn draw(pen: Pen, journey: Journey, effects: Effects, camera: Camera, time: F64) {
+pub fn draw(pen: Pen, journey: Journey, ways: [Way?], effects: Effects, camera: Camera, time: F64) {
   pen.scale(camera.scale, camera.scale)
   pen.translate(-camera.top_left().x, -camera.top_left().y)
   land.draw_ground(pen, journey.surface, camera)
@@ -21,7 +22,7 @@ pub fn draw(pen: Pen, journey: Journey, effects: Effects, camera: Camera, time: 
   water.draw(pen, journey.surface, flooded_meters(journey.wader.rise), camera, time)
   bridge.draw(pen, journey.surface, camera)
   settlements.draw(pen, journey, camera, time)
-  soundings.draw(pen, journey, effects, camera)
+  soundings.draw(pen, journey, ways, effects, camera)
   elephant.draw(pen, journey, effects, time)
   land.draw_trees(pen, journey.surface, camera, time)
   weather.draw(pen, journey, camera, time)

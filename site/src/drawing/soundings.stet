@@ -7,6 +7,7 @@ import ../rules/grid { Square, square_meters }
 import ../rules/journey { Journey }
 import ../rules/vector { Vector }
 import ../rules/wader { Wader }
+import ../rules/ways { Way }
 import ./brush { Pen, at }
 import ./camera { Camera }
 import ./effects { Effects, ripple_seconds }
@@ -15,6 +16,7 @@ import ./effects { Effects, ripple_seconds }
 pub const side = square_meters - 0.1
 
 pub const flood_mark_color = "#ffd83d"
+pub const way_color = "#12873c"
 
 pub table Band | meaning: Str | color: Literal | ink: Literal {
   firm         | "Firm"       | "#cdeedd"      | "#17423c"
@@ -54,7 +56,7 @@ pub spec fn is_true_tile(wader: Wader, center: Vector, color: Str) -> Bool {
   }
 }
 
-pub fn draw(pen: Pen, journey: Journey, effects: Effects, camera: Camera) {
+pub fn draw(pen: Pen, journey: Journey, ways: [Way?], effects: Effects, camera: Camera) {
   // Each number on the water is in a square that she has felt, and is its depth in today's river.
   claim before brush.label(_, text, center, _, _) {
     any square: Square {
@@ -66,6 +68,7 @@ pub fn draw(pen: Pen, journey: Journey, effects: Effects, camera: Camera) {
 
   draw_depths(pen, journey.wader, camera)
   draw_flood_marks(pen, journey)
+  if journey.stage is :homeward | :home { draw_ways_home(pen, journey.wader, ways) }
   if effects.balk is some(balk) {
     flash = 0.6 * (balk.age * 8.0).sin().abs()
     brush.slab(pen, balk.square.center(), side, side, "rgb(255 120 100 / {flash})", corner: 0.28)
@@ -104,4 +107,45 @@ pub fn draw_flood_marks(pen: Pen, journey: Journey) {
 fn draw_flood_mark(pen: Pen, square: Square) {
   corner = square.center() + at(side, -side) / 2.0
   brush.polygon(pen, [corner, corner - at(0.7, 0.0), corner + at(0.0, 0.7)], flood_mark_color)
+}
+
+// The line runs behind the numbers.
+fn draw_ways_home(pen: Pen, wader: Wader, ways: [Way?]) {
+  claim before brush.slab(_, center, _, _, color) { is_true_tile(wader, center, color) }
+
+  draw_ways(pen, ways, 0.16)
+  for entry in ways {
+    way = entry else continue
+    for square in way.squares {
+      if wader.charted_depth(square) is some(depth) and depth > 0 {
+        write_over(pen, square, depth, 0.48)
+      }
+    }
+  }
+}
+
+// Writes a depth on a patch of its tile's color, so that no line runs through it.
+fn write_over(pen: Pen, square: Square, depth: Depth, size: F64) {
+  band = band_of(depth)
+  brush.slab(pen, square.center(), 1.9 * size, 1.15 * size, band.color, corner: 0.5 * size)
+  brush.label(pen, in_meters(depth), square.center(), size, band.ink)
+}
+
+// The pale edge sets a way apart from her tracks, whatever colors the player can see.
+pub fn draw_ways(pen: Pen, ways: [Way?], width: F64) {
+  // A line goes only from the middle of each of a way's squares to the middle of the next.
+  claim before brush.line(_, points, _, _) {
+    any entry in ways {
+      entry is some(way)
+        and points.size == way.squares.size
+        and every i in 0..points.size { identical(points[i], way.squares[i].center()) }
+    }
+  }
+
+  for entry in ways {
+    way = entry else continue
+    centers = way.squares.map(square => square.center())
+    brush.line(pen, centers, 1.8 * width, "#ffffff")
+    brush.line(pen, centers, width, way_color)
+  }
 }

@@ -36,12 +36,15 @@ pub spec fn Survey.is_passable(self, square: Square) -> Bool {
 }
 
 pub spec fn Survey.is_on_bank(self, square: Square, bank: Int) -> Bool {
-  @soundings.get(square) is some(level) and level <= 0 and @surface.channels_before(square.center()) == bank
+  @soundings.get(square) is some(level)
+    and level <= 0
+    and @surface.channels_before(square.center()) == bank
 }
 
 // A chain of passable squares that sets out from a bank.
 pub spec fn Survey.is_trail(self, bank: Int, chain: [Square]) -> Bool {
-  chain.size > 0 and @is_on_bank(chain[0], bank)
+  chain.size > 0
+    and @is_on_bank(chain[0], bank)
     and (every i in 0..chain.size { @is_passable(chain[i]) })
     and every i in 1..chain.size { chain[i - 1].shares_side_with(chain[i]) }
 }
