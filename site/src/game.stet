@@ -120,6 +120,7 @@ fn advance(frame: Frame) {
 
   @effects.advance(frame.seconds(), @journey, orders.turn.clamp(-1.0, 1.0))
   @mahout.look_around(frame.seconds(), @journey, orders.is_sweeping)
+  @mahout.look_back(@journey, @survey, @known_ways)
 }
 
 fn tick_journey(frame: Frame, orders: Orders) -> List<Event> {

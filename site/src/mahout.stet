@@ -3,7 +3,9 @@ import ./rules/depth { in_meters, is_too_deep }
 import ./rules/footing
 import ./rules/grid { square_at }
 import ./rules/journey { Event, Journey, washout_seconds }
+import ./rules/survey { Survey }
 import ./rules/vector { Vector }
+import ./rules/ways { Way }
 import ./words
 
 // A remark stays up for this many seconds, unless something more pressing comes along.
@@ -16,7 +18,13 @@ pub table Urgency | seconds: F64 {
 }
 
 pub data Remark { urgency: Urgency = :quiet, text: Text = "" }
-pub type Mahout { pub readonly remark: Remark = Remark {}, seconds_left: F64 = 0.0 }
+
+pub type Mahout {
+  pub readonly remark: Remark = Remark {},
+  seconds_left: F64 = 0.0,
+  // The channels that he has said have no known way back.
+  warned_of: Set<Int> = Set(),
+}
 
 pub fn Mahout.new() -> Mahout { Mahout {} }
 
@@ -41,8 +49,23 @@ pub fn Mahout.look_around(edit self, seconds: F64, journey: Journey, is_sweeping
   @say(advice.urgency, advice.text)
 }
 
+// He warns of each channel only once, so this waits for news of an accident to end.
+pub fn Mahout.look_back(edit self, journey: Journey, survey: Survey, ways: [Way?]) {
+  if journey.stage != :outward or @is_too_busy_for(:refusal) { return }
+  bank = survey.bank_of(journey.wader.square) else return
+  if bank == 0 { return }
+  channel = bank - 1
+  if ways[channel] is not none or @warned_of.has(channel) { return }
+  @warned_of.add(channel)
+  @say(:refusal, "We've no known way back over this channel.")
+}
+
+fn Mahout.is_too_busy_for(self, urgency: Urgency) -> Bool {
+  @seconds_left > 0.0 and Int(urgency) < Int(@remark.urgency)
+}
+
 fn Mahout.say(edit self, urgency: Urgency, text: Str) {
-  if @seconds_left > 0.0 and Int(urgency) < Int(@remark.urgency) { return }
+  if @is_too_busy_for(urgency) { return }
   @remark = Remark { urgency, text }
   @seconds_left = urgency.seconds
 }

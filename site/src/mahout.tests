@@ -2,6 +2,7 @@ import test_tabs { BrowserTab, becomes_true, css, wait }
 import ./helpers { hold, on_the_bank, position, readings }
 import ./rules/journey { Orders }
 import ./rules/riverbed { Bed, River }
+import ./rules/ways { best_ways }
 
 with test_tabs
 
@@ -76,4 +77,101 @@ test "news of a ducking stays up for four seconds, and then gives way to what's 
 
   expect 199 <= heard.count(text => text == "Water over the load! Box 1 is wet.") <= 200
   expect heard.last() == "She's out of her depth! Make for shallower water."
+}
+
+const no_way_back = "We've no known way back over this channel."
+
+test "he says that there's no way back as she reaches the far bank, and again after a restart" {
+  set_time_limit(5m)
+  tab = on_the_bank()
+  for _ in 0..2 {
+    tab.key_down("up")
+    wait(12s)
+    expect advice(tab) != no_way_back
+    expect becomes_true(2s, () => advice(tab) == no_way_back)
+    expect readings(tab)[0] == "0.0 m" and tab.count(css(".advice .urgent")) == 1
+    expect becomes_true(10s, () => tab.count(css(".boxes")) == 1)
+    tab.key_up("up")
+    tab.click("Restart this crossing")
+  }
+}
+
+// A journey with the mahout aboard, and her column each time that he began to warn of no way back.
+type Ride {
+  journey: Journey,
+  mahout: Mahout = Mahout(),
+  warnings: List<Int> = [],
+  ticks_warning: Int = 0,
+}
+
+fn Ride.run(edit self, seconds: Int, pace: F64) {
+  for _ in 0..seconds * 50 {
+    if not @journey.is_under_way() { return }
+    was_warning = @mahout.remark.text == no_way_back
+    for event in @journey.tick(0.02, Orders { pace }) { @mahout.notice(event, @journey) }
+    @mahout.look_around(0.02, @journey, false)
+    known = Survey.of(@journey)
+    @mahout.look_back(@journey, known, best_ways(known))
+    if @mahout.remark.text != no_way_back { continue }
+    @ticks_warning += 1
+    if not was_warning { @warnings.push(@journey.wader.square.column) }
+  }
+}
+
+// Meghpara's channels are columns 12 to 25, 33 to 45 and 54 to 66 here. They're 0.8 m deep, but for
+// one column of 1.4 m in each of these, which the flood drowns.
+fn ride_over(drowning: [Int]) -> Ride {
+  bed = Bed.of(square => match square.column {
+    column if drowning.has(column) => 14
+    12..=25 | 33..=45 | 54..=66 => 8
+    else => -10
+  })
+
+  Ride { journey: Journey(River { surface: River(:meghpara, 1).surface, bed }) }
+}
+
+test "he warns on the first square of the bank beyond each channel that has no way, and no other" {
+  (drowning, expected) = each<(List<Int>, List<Int>)>(
+    ([], []),
+    ([40], [46]),
+    ([20, 60], [26, 67]),
+    ([20, 40, 60], [26, 46, 67]),
+  )
+  var ride = ride_over(drowning)
+  ride.run(90, 1.0)
+  expect ride.journey.stage == :at_village and ride.warnings == expected
+}
+
+test "he warns of a channel once, for as long as a refusal, however often she climbs its bank" {
+  var ride = ride_over([20])
+  while ride.warnings.is_empty() { ride.run(1, 1.0) }
+  ride.run(4, -1.0)
+  expect ride.journey.wader.depth() == 8
+  ride.run(90, 1.0)
+  expect ride.warnings == [26] and 100 <= ride.ticks_warning <= 101
+}
+
+test "he doesn't warn on the way home" {
+  var ride = ride_over([20, 40, 60])
+  ride.run(90, 1.0)
+  ride.journey.start_home()
+  var homeward = Ride { journey: ride.journey }
+  homeward.run(15, 1.0)
+  expect homeward.journey.wader.square.column < 60 and homeward.warnings == []
+}
+
+test "news of a ducking just short of the bank is heard out, and then he warns" {
+  bed = Bed.of(square => if square.column == 25 {
+    19
+  } else if 12 <= square.column < 25 {
+    8
+  } else {
+    0
+  })
+
+  var ride = Ride { journey: Journey(River { surface: River(:amtola, 1).surface, bed }) }
+  while ride.journey.wader.square.column < 26 { ride.run(1, 1.0) }
+  expect ride.mahout.remark.text == "Water over the load! Box 1 is wet."
+  ride.run(4, 0.0)
+  expect ride.warnings.size == 1
 }
