@@ -285,6 +285,10 @@ dialog.sheet::backdrop { background: rgb(30 20 10 / 0.35); backdrop-filter: none
 }
 .forecast svg { flex: none; width: 28px; height: 28px }
 
+.channels { margin: 0; padding: 0; list-style: none; font-size: 14px; line-height: 1.4 }
+.channels li { margin: 0; color: var(--alarm) }
+.channels .known { color: #23683c }
+
 .goals {
   display: grid;
   grid-template-columns: repeat(3, 1fr);

@@ -8,6 +8,7 @@ import ./river_view { scenery_time }
 import ./rules/depth { in_meters }
 import ./rules/footing
 import ./rules/load
+import ./words
 
 pub view LoadPanel() {
   live depth = game.journey.wader.depth()
@@ -78,4 +79,12 @@ fn animate_map(canvas: HTMLCanvasElement) {
     map.draw(pen, game.journey, game.known_ways, 2.0 * F64(max(canvas.client_width, 120)))
     await sleep(100ms)
   }
+}
+
+pub view Channels() {
+  <ul class="channels">
+    for channel, way in game.known_ways key channel {
+      <li class.known={way is not none}>{words.way_over(channel, way)}</li>
+    }
+  </ul>
 }

@@ -2,7 +2,7 @@
 import icons { Icon }
 import widgets/dialog { AlertDialog }
 import ./game
-import ./instruments { RiverMap }
+import ./instruments { Channels, RiverMap }
 import ./rules/depth { in_meters }
 import ./rules/load { BallotBox }
 import ./rules/stars { Star }
@@ -21,6 +21,7 @@ pub view VillageReport() {
           " on the way home, over the same bed."
         </span>
       </p>
+      <Channels/>
       <RiverMap/>
       <footer>
         <button type="button" on.click={game.retry_crossing()}>"Restart this crossing"</button>

@@ -42,6 +42,7 @@ test "walking blindly through the 2.7 m hole wets the five boxes that hang below
   walk_blindly_across(tab)
   expect tab.is_visible("Boxes 1, 2, 3, 4 and 5 are wet.")
   expect box_lines(tab) == "Box 1 wet, Box 2 wet, Box 3 wet, Box 4 wet, Box 5 wet, Box 6 dry"
+  expect tab.texts(css(".channels li")) == ["Channel 1: no known way."]
   tab.press("escape")
   tab.press("escape")
   tab.click("Restart this crossing")
@@ -99,4 +100,14 @@ test "a star goes to the village where it was won" {
   tab.reload()
   expect tab.count(css(".village:has([aria-label=Bogoli]) .earned")) == 1
     and tab.count(css(".earned")) == 1
+}
+
+// Walking straight across this river happens to follow the first channel's ford.
+test "the village's report lists the channels from the home bank, each with its way or none" {
+  set_time_limit(5m)
+  tab = on_the_bank("/?village=bogoli&river=124")
+  tab.resize(480, 480)
+  walk_blindly_across(tab)
+  expect tab.texts(css(".channels li"))
+    == ["Channel 1: a known way, 1.8 m at its deepest in flood.", "Channel 2: no known way."]
 }

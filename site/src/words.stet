@@ -1,6 +1,8 @@
 // The sentences that the page makes from a journey.
+import ./rules/depth { in_meters }
 import ./rules/journey { Journey }
 import ./rules/load { BallotBox }
+import ./rules/ways { Way }
 
 pub fn errand(journey: Journey) -> Text {
   village = journey.surface.village.title
@@ -33,3 +35,14 @@ expect verdict(load.inspect(18)) == "Every box is dry."
 expect verdict(load.inspect(19)) == "Box 1 is wet."
 expect verdict(load.inspect(23)) == "Boxes 1, 2 and 3 are wet."
 expect verdict(load.inspect(29)) == "Every box is wet."
+
+// The player counts the channels from 1.
+pub fn way_over(channel: Int, best: Way?) -> Text {
+  way = best else return "Channel {channel + 1}: no known way."
+  "Channel {channel + 1}: a known way, {in_meters(way.deepest)} m at its deepest in flood."
+}
+
+expect way_over(1, none) == "Channel 2: no known way."
+
+expect way_over(0, Way { squares: [], total: 231, deepest: 17 })
+  == "Channel 1: a known way, 1.7 m at its deepest in flood."
