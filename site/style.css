@@ -311,6 +311,44 @@ dialog.sheet::backdrop { background: rgb(30 20 10 / 0.35); backdrop-filter: none
 :is(.goals, .stars) svg { color: #c4b28a }
 :is(.goals, .stars) .earned svg { color: #b57d0c; fill: #f2b937 }
 
+/* The chart */
+dialog.full-chart {
+  display: grid;
+  grid-template: auto minmax(0, 1fr) auto / minmax(0, 1fr);
+  inset: 0;
+  width: 100%;
+  max-width: none;
+  height: 100%;
+  max-height: none;
+  margin: 0;
+  padding: 0;
+  border: 0;
+  border-radius: 0;
+  background: var(--paper);
+  color: var(--ink);
+}
+.full-chart > * { margin: 0 }
+.full-chart > header { display: flex; align-items: center; gap: 8px; padding: 6px 10px }
+.full-chart h2 { margin: 0 auto 0 0; font: 700 22px / 1.15 var(--font-heading); color: #a63a22 }
+.full-chart .frame { border-block: 1px solid #d3bd8a }
+.full-chart .frame button { background: var(--paper); box-shadow: var(--lift) }
+.full-chart .notes {
+  display: grid;
+  gap: 2px;
+  padding: 5px 10px;
+  font-size: 12px;
+  line-height: 1.35;
+  text-align: center;
+}
+.full-chart .notes p { margin: 0 }
+.full-chart .channels {
+  display: flex;
+  flex-wrap: wrap;
+  justify-content: center;
+  gap: 0 16px;
+  font-size: 12px;
+}
+
 /* On a small screen the instruments shrink, to leave the river in view. */
 @media (max-width: 940px), (max-height: 520px) {
   .hud { gap: 8px; padding: 8px }

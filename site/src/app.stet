@@ -1,6 +1,7 @@
 import browser
 import widgets/shortcuts { Command }
 import widgets/tooltips { Tooltips }
+import ./chart { Chart }
 import ./controls
 import ./game
 import ./hud { Hud }
@@ -63,6 +64,7 @@ view Page() {
     <RiverView/>
     if game.screen == :menu { <Menu/> } else { <Hud/> }
     if game.screen == :paused { <PauseDialog/> }
+    if game.screen == :chart { <Chart/> }
     if game.screen == :report {
       if game.journey.stage == :home { <HomeReport/> } else { <VillageReport/> }
     }

@@ -13,7 +13,7 @@ import ./rules/village { RiverNumber, Village, first_river }
 import ./rules/ways
 import ./sounds
 
-pub type Screen = menu | playing | paused | cheering | report
+pub type Screen = menu | playing | paused | cheering | report | chart
 
 pub var screen = Screen.menu
 pub var village = village_in_address()
@@ -82,6 +82,15 @@ pub fn pause() {
 
 pub fn resume() {
   if @screen == :paused { @screen = :playing }
+}
+
+pub fn open_chart() {
+  controls.let_go()
+  if @screen is :playing | :paused | :report { @screen = :chart }
+}
+
+pub fn close_chart() {
+  @screen = if @journey.is_under_way() { :paused } else { :report }
 }
 
 task play {

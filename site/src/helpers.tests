@@ -66,8 +66,12 @@ pub const marked_corner = Vector { x: 0.48, y: -0.48 }
 // Plays a crossing on the keys, as the pilot would. `shadow` is moved on in step with the page, so
 // that the pilot has something to look at.
 pub fn pilot_across(tab: BrowserTab, edit shadow: Journey) {
+  pilot_until(tab, edit shadow, it => not it.is_under_way())
+}
+
+pub fn pilot_until(tab: BrowserTab, edit shadow: Journey, is_done: fn(Journey) -> Bool) {
   var pilot = Pilot(), last = Orders {}, unplayed = 0s
-  while shadow.is_under_way() {
+  while not is_done(shadow) {
     orders = pilot.orders(shadow)
     if orders != last {
       wait(replace(edit unplayed, 0s))

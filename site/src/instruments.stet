@@ -5,7 +5,7 @@ import ./drawing/map
 import ./drawing/soundings { Band, flood_mark_color, way_color }
 import ./game
 import ./river_view { scenery_time }
-import ./rules/depth { in_meters }
+import ./rules/depth { Rise, in_meters }
 import ./rules/footing
 import ./rules/load
 import ./words
@@ -47,29 +47,29 @@ pub view MapPanel() {
 }
 
 pub view RiverMap() {
-  live rise = game.journey.wader.rise
-
   <figure class="river-map" style.--meters-across={map.meters_across(game.journey.surface)}>
     <canvas
       role="img"
       aria-label="The squares that she has felt"
       on.mount={await animate_map(element)}
     ></canvas>
-    <figcaption>
-      <ul class="legend">
-        for band in Band.all {
-          <li><i style.background-color={band.color}></i>{band.meaning}</li>
-        }
-        if game.journey.stage is :outward | :at_village {
-          <li><i class="flood-mark" style.color={flood_mark_color}></i>"Drowns in flood"</li>
-        }
-        <li><i class="way" style.color={way_color}></i>"Known way"</li>
-      </ul>
-      if @rise > 0 {
-        <p>"Depths include the {in_meters(@rise)} m rise."</p>
-      }
-    </figcaption>
+    <figcaption><Legend rise={game.journey.wader.rise}/></figcaption>
   </figure>
+}
+
+pub view Legend(rise: Rise) {
+  <ul class="legend">
+    for band in Band.all {
+      <li><i style.background-color={band.color}></i>{band.meaning}</li>
+    }
+    if game.journey.stage is :outward | :at_village {
+      <li><i class="flood-mark" style.color={flood_mark_color}></i>"Drowns in flood"</li>
+    }
+    <li><i class="way" style.color={way_color}></i>"Known way"</li>
+  </ul>
+  if rise > 0 {
+    <p>"Depths include the {in_meters(rise)} m rise."</p>
+  }
 }
 
 fn animate_map(canvas: HTMLCanvasElement) {

@@ -21,6 +21,7 @@ pub view PauseDialog() {
       <footer>
         <button type="button" on.click={game.return_to_menu()}>"Choose a river"</button>
         <button type="button" on.click={game.retry_crossing()}>"Restart this crossing"</button>
+        <button type="button" on.click={game.open_chart()}>"Open the chart"</button>
         <button type="button" class="primary" autofocus on.click={game.resume()}>"Carry on"</button>
       </footer>
     </div>

@@ -25,6 +25,7 @@ pub view VillageReport() {
       <RiverMap/>
       <footer>
         <button type="button" on.click={game.retry_crossing()}>"Restart this crossing"</button>
+        <button type="button" on.click={game.open_chart()}>"Open the chart"</button>
         <button type="button" class="primary" autofocus on.click={game.start_home()}>
           "Start for home"
         </button>

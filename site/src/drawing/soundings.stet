@@ -1,6 +1,6 @@
 // The depths that she has felt, written on the water.
 import browser
-import ../rules/depth { Depth, in_meters, is_too_deep }
+import ../rules/depth { Depth, Rise, in_meters, is_too_deep }
 import ../rules/flood
 import ../rules/footing
 import ../rules/grid { Square, square_meters }
@@ -40,30 +40,35 @@ pub fn band_of(depth: Depth) -> Band {
 expect band_of(11) == :firm and band_of(12) == :slipping and band_of(15) == :slipping
 expect band_of(16) == :sliding and band_of(18) == :sliding and band_of(19) == :too_deep
 
-// Calls `draw` for each square that she has felt and that's under water today.
-pub fn each_sounding(wader: Wader, draw: fn(Square, Depth)) {
+// Calls `draw` for each square that she has felt and that's under water with the river this high.
+pub fn each_sounding(wader: Wader, rise: Rise, draw: fn(Square, Depth)) {
   for square, _ in wader.soundings {
-    if wader.charted_depth(square) is some(depth) and depth > 0 { draw(square, depth) }
+    if wader.charted_depth_at(square, rise) is some(depth) and depth > 0 { draw(square, depth) }
   }
 }
 
-// A tile at this point is on a square that she has felt, and has the color of its depth today.
-pub spec fn is_true_tile(wader: Wader, center: Vector, color: Str) -> Bool {
+// A tile at this point is on a square that she has felt, and has the color of its depth.
+pub spec fn is_true_tile(wader: Wader, rise: Rise, center: Vector, color: Str) -> Bool {
   any square: Square {
     identical(center, square.center())
-      and wader.charted_depth(square) is some(depth)
+      and wader.charted_depth_at(square, rise) is some(depth)
       and color == band_of(depth).color
   }
 }
 
+// A number at this point is in a square that she has felt, and is its depth.
+pub spec fn is_true_number(wader: Wader, rise: Rise, center: Vector, text: Str) -> Bool {
+  any square: Square {
+    identical(center, square.center())
+      and wader.charted_depth_at(square, rise) is some(depth)
+      and text == in_meters(depth)
+  }
+}
+
 pub fn draw(pen: Pen, journey: Journey, ways: [Way?], effects: Effects, camera: Camera) {
-  // Each number on the water is in a square that she has felt, and is its depth in today's river.
+  // The numbers on the water are those of today's river.
   claim before brush.label(_, text, center, _, _) {
-    any square: Square {
-      identical(center, square.center())
-        and journey.wader.charted_depth(square) is some(depth)
-        and text == in_meters(depth)
-    }
+    is_true_number(journey.wader, journey.wader.rise, center, text)
   }
 
   draw_depths(pen, journey.wader, camera)
@@ -82,9 +87,9 @@ pub fn draw(pen: Pen, journey: Journey, ways: [Way?], effects: Effects, camera: 
 }
 
 fn draw_depths(pen: Pen, wader: Wader, camera: Camera) {
-  claim before brush.slab(_, center, _, _, color) { is_true_tile(wader, center, color) }
+  claim before brush.slab(_, center, _, _, color) { is_true_tile(wader, wader.rise, center, color) }
 
-  each_sounding(wader, (square, depth) => {
+  each_sounding(wader, wader.rise, (square, depth) => {
     center = square.center()
     if not camera.sees(center, 1.0) { return }
     band = band_of(depth)
@@ -107,11 +112,13 @@ pub fn draw_flood_marks(pen: Pen, journey: Journey) {
 fn draw_flood_mark(pen: Pen, square: Square) {
   corner = square.center() + at(side, -side) / 2.0
   brush.polygon(pen, [corner, corner - at(0.7, 0.0), corner + at(0.0, 0.7)], flood_mark_color)
+  pen.close_path()
+  brush.stroke(pen, 0.07, "#2c2722")
 }
 
 // The line runs behind the numbers.
 fn draw_ways_home(pen: Pen, wader: Wader, ways: [Way?]) {
-  claim before brush.slab(_, center, _, _, color) { is_true_tile(wader, center, color) }
+  claim before brush.slab(_, center, _, _, color) { is_true_tile(wader, wader.rise, center, color) }
 
   draw_ways(pen, ways, 0.16)
   for entry in ways {
@@ -125,7 +132,7 @@ fn draw_ways_home(pen: Pen, wader: Wader, ways: [Way?]) {
 }
 
 // Writes a depth on a patch of its tile's color, so that no line runs through it.
-fn write_over(pen: Pen, square: Square, depth: Depth, size: F64) {
+pub fn write_over(pen: Pen, square: Square, depth: Depth, size: F64) {
   band = band_of(depth)
   brush.slab(pen, square.center(), 1.9 * size, 1.15 * size, band.color, corner: 0.5 * size)
   brush.label(pen, in_meters(depth), square.center(), size, band.ink)
