@@ -20,7 +20,7 @@ claim never uses Bed.level except [Journey.new, Journey.tick, Journey.start_home
 // Nor can one look ahead by playing a copy of the journey.
 claim never uses Journey.tick except [game.tick_journey]
 
-type Shortcut = sweep | mute
+type Shortcut = sweep | mute | chart
 
 // She walks whether or not Shift is held, so these work either way too.
 const commands = [
@@ -28,6 +28,8 @@ const commands = [
   Command { id: Shortcut.sweep, label: "Lower or lift her trunk", keys: "shift+space" },
   Command { id: Shortcut.mute, label: "Mute", keys: "m" },
   Command { id: Shortcut.mute, label: "Mute", keys: "shift+m" },
+  Command { id: Shortcut.chart, label: "Open the chart", keys: "c" },
+  Command { id: Shortcut.chart, label: "Open the chart", keys: "shift+c" },
 ]
 
 var listener = shortcuts.Listener()
@@ -39,7 +41,14 @@ fn press_key(event: KeyEvent) {
     some(_) if event.repeat => return
     some(:sweep) => if game.screen == :playing { controls.toggle_sweeping() }
     some(:mute) => sounds.toggle_muting()
+    some(:chart) => game.open_chart()
   }
+}
+
+// The pause is part of a crossing, so C works there too. Space has to be left to its buttons.
+fn press_key_in_pause(event: KeyEvent) {
+  chart_commands = commands.filter(command => command.id == :chart)
+  if @listener.press(event, chart_commands) is not none and not event.repeat { game.open_chart() }
 }
 
 // This hears a key ahead of the dialogs and the tooltips, which keep it from the page's handlers.
@@ -63,7 +72,7 @@ view Page() {
   >
     <RiverView/>
     if game.screen == :menu { <Menu/> } else { <Hud/> }
-    if game.screen == :paused { <PauseDialog/> }
+    if game.screen == :paused { <PauseDialog on.keydown={press_key_in_pause(event)}/> }
     if game.screen == :chart { <Chart/> }
     if game.screen == :report {
       if game.journey.stage == :home { <HomeReport/> } else { <VillageReport/> }

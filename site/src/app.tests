@@ -64,7 +64,8 @@ test "Escape pauses again after a pause by the button" {
 // What else the player may be doing when they press a key.
 type Meanwhile = nothing | holding_shift | pointing_at_button | tabbed_to_button
 
-// Presses a key, and says whether her trunk is down, the sound is muted and the game is paused.
+// Presses a key, and says whether her trunk is down, the sound is muted, the game is paused and the
+// chart is open.
 fn effects_of(tab: BrowserTab, key: Str, meanwhile: Meanwhile, button: Str) -> List<Bool> {
   match meanwhile {
     :nothing => {}
@@ -77,12 +78,13 @@ fn effects_of(tab: BrowserTab, key: Str, meanwhile: Meanwhile, button: Str) -> L
   tab.press(key)
   [
     tab.count(css(".trunk.sweeping")) == 1,
-    tab.count(css("[aria-pressed=true]")) == 1,
-    tab.count(css("dialog")) == 1,
+    tab.count(css("[aria-label=Mute][aria-pressed=true]")) == 1,
+    tab.count(css("dialog[aria-label=Paused]")) == 1,
+    tab.count(css("dialog[aria-label=Chart]")) == 1,
   ]
 }
 
-test "Space, M and Escape each do their one job, whatever else the player is doing" {
+test "Space, M, Escape and C each do their one job, whatever else the player is doing" {
   set_time_limit(5m)
   var wrong = List<Text>()
   for (meanwhile, button) in [
@@ -93,9 +95,10 @@ test "Space, M and Escape each do their one job, whatever else the player is doi
     (Meanwhile.tabbed_to_button, "Mute"),
     (Meanwhile.tabbed_to_button, "Pause"),
   ] {
-    for key in ["space", "m", "escape"] {
+    for key in ["space", "m", "escape", "c"] {
       tab = on_the_bank()
-      if effects_of(tab, key, meanwhile, button) != [key == "space", key == "m", key == "escape"] {
+      if effects_of(tab, key, meanwhile, button)
+          != [key == "space", key == "m", key == "escape", key == "c"] {
         wrong.push("{key} while {meanwhile.name} {button}")
       }
 
@@ -279,6 +282,7 @@ test "holding Enter or Escape does no more than pressing it, on any control" {
       (true, "Carry on"),
       (true, "Restart this crossing"),
       (true, "Choose a river"),
+      (true, "Open the chart"),
     ] {
       tab = on_the_bank()
       if is_paused { tab.click("Pause") }

@@ -1,8 +1,8 @@
-import test_tabs { BoundingBox, BrowserTab, css, open_blank_tab, wait }
+import test_tabs { BoundingBox, BrowserTab, becomes_true, css, open_blank_tab, role, wait }
 import ./drawing/soundings { band_of }
 import ./helpers {
-  flood_mark, hold, map_color, marked_corner, on_the_bank, pilot_across, pilot_until, position,
-  unsounded, walk_blindly_across, way_line,
+  flood_mark, hex_of, hold, map_color, marked_corner, on_the_bank, pilot_across, pilot_until,
+  position, readings, unsounded, walk_blindly_across, way_line,
 }
 import ./rules/grid { Square, every_square }
 import ./rules/journey { Journey, Orders }
@@ -206,4 +206,82 @@ test "an arrow moves the chart by the same step, wherever the focus is" {
     wait(500ms)
     expect (before - tab.bounding_box(css("#chart")).x).is_near(90.0, 1.0)
   }
+}
+
+// Her place, her readings and the daylight, and the river as it's painted around her.
+fn state_of(tab: BrowserTab) -> List<Text> {
+  painted = List.filled_by(20 * 10, i => {
+    hex_of(tab.color_at(css(".scene"), 250.0 + 15.0 * F64(i % 20), 225.0 + 15.0 * F64(i / 20)))
+  })
+
+  [tab.name_of(css(".scene"))] + readings(tab) + tab.texts(role(:timer)) + painted
+}
+
+// She wades in until she's sliding, is interrupted, and then walks on for two seconds.
+fn state_after(interrupt: fn(BrowserTab)) -> List<Text> {
+  tab = on_the_bank()
+  tab.set_reduced_motion(true)
+  tab.key_down("up")
+  expect becomes_true(10s, () => readings(tab)[2] != "0.0 m/s")
+  interrupt(tab)
+  tab.key_up("up")
+  expect tab.is_visible("Paused")
+  tab.click("Carry on")
+  hold(tab, "up", 2s)
+  tab.press("escape")
+  wait(5s)
+  state = state_of(tab)
+  tab.close()
+  state
+}
+
+test "a look at the chart while she's sliding leaves the journey just as a pause does" {
+  set_time_limit(5m)
+  charted = state_after(tab => {
+    tab.press("c")
+    wait(1s)
+    expect chosen_height(tab) == ["Low water"]
+    tab.click("In flood")
+    opened = tab.bounding_box(css("#chart"))
+    tab.press("left")
+    tab.press("down")
+    wait(10s)
+    moved = tab.bounding_box(css("#chart"))
+    expect moved.x > opened.x and moved.y < opened.y
+    tab.press("escape")
+  })
+
+  expect charted == state_after(tab => tab.press("escape"))
+}
+
+test "C opens the chart from the pause too, but not with Ctrl, and a held Escape only closes it" {
+  tab = on_the_bank()
+  tab.press("ctrl+c")
+  tab.press("escape")
+  tab.press("ctrl+c")
+  expect tab.is_visible("Paused")
+  tab.press("c")
+  expect chosen_height(tab) == ["Low water"]
+  tab.key_down("escape")
+  tab.key_repeat("escape")
+  tab.key_up("escape")
+  expect tab.is_visible("Paused")
+  tab.press("space")
+  expect tab.count(css("dialog")) == 0
+}
+
+test "C does nothing in the menu, or once she has arrived" {
+  set_time_limit(3m)
+  tab = on_the_bank()
+  tab.key_down("up")
+  expect becomes_true(60s, () => position(tab)[0] == 45)
+  wait(500ms)
+  tab.press("c")
+  expect tab.count(css("dialog")) == 0
+  wait(2s)
+  tab.click("Restart this crossing")
+  tab.press("escape")
+  tab.click("Choose a river")
+  tab.press("c")
+  expect tab.count(css("dialog")) == 0 and tab.is_visible("Set off")
 }

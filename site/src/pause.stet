@@ -4,8 +4,8 @@ import ./game
 import ./instruments { RiverMap }
 import ./rules/depth { in_meters, wading_limit }
 
-pub view PauseDialog() {
-  <Dialog class="sheet" aria-label="Paused" on.close={game.resume()}>
+pub view PauseDialog(...dialog) {
+  <Dialog class="sheet" aria-label="Paused" on.close={game.resume()} ...>
     <div class="stack">
       <h2>"Paused"</h2>
       <RiverMap/>
@@ -34,6 +34,7 @@ pub view Keys() {
       <li><KeyCaps keys="up"/><KeyCaps keys="down"/>"walk"</li>
       <li><KeyCaps keys="left"/><KeyCaps keys="right"/>"turn"</li>
       <li><KeyCaps keys="space"/>"lower or lift her trunk"</li>
+      <li><KeyCaps keys="c"/>"chart"</li>
     </ul>
     <p>"To lead her by mouse or finger, press and hold where she should go."</p>
   </div>
