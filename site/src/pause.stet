@@ -34,7 +34,7 @@ pub view Keys() {
       <li><KeyCaps keys="up"/><KeyCaps keys="down"/>"walk"</li>
       <li><KeyCaps keys="left"/><KeyCaps keys="right"/>"turn"</li>
       <li><KeyCaps keys="space"/>"lower or lift her trunk"</li>
-      <li><KeyCaps keys="c"/>"chart"</li>
+      <li><KeyCaps keys="c"/>"open the chart"</li>
     </ul>
     <p>"To lead her by mouse or finger, press and hold where she should go."</p>
   </div>

@@ -29,6 +29,8 @@ pub fn draw(pen: Pen, journey: Journey, ways: [Way?], pixels_across: F64) {
   }
 
   draw_at(pen, journey, ways, journey.wader.rise, pixels_across, 1.0)
+  soundings.draw_flood_marks(pen, journey, 0.95, _ => true)
+  draw_marker(pen, journey.wader.position, journey.heading, 1.0)
 }
 
 // The chart is the same map with its depths written in, and with the river at any height.
@@ -41,13 +43,15 @@ pub fn draw_chart(pen: Pen, journey: Journey, ways: [Way?], rise: Rise, pixels_a
     soundings.is_true_number(journey.wader, rise, center, text)
   }
 
-  // The depths and the marks go on top, so that neither she nor a line hides one.
   draw_at(pen, journey, ways, rise, pixels_across, 0.5)
+  draw_marker(pen, journey.wader.position, journey.heading, 0.5)
+
+  // The depths and the marks go on top, so that neither she nor a line hides one.
   soundings.each_sounding(journey.wader, rise, (square, depth) => {
     soundings.write_over(pen, square, depth, 0.52)
   })
 
-  soundings.draw_flood_marks(pen, journey)
+  soundings.draw_flood_marks(pen, journey, 0.7, _ => true)
 }
 
 // `weight` scales the lines, which need to be heavier on a small map.
@@ -65,13 +69,11 @@ fn draw_at(pen: Pen, journey: Journey, ways: [Way?], rise: Rise, pixels_across: 
     brush.slab(pen, square.center(), side, side, soundings.band_of(depth).color, corner: 0.2)
   })
 
-  soundings.draw_flood_marks(pen, journey)
   soundings.draw_ways(pen, ways, 0.42 * weight)
   pen.set_line_dash([0.1 * weight, 0.8 * weight])
   draw_track(pen, journey.track_out, "#2c2722", weight)
   pen.set_line_dash([])
   draw_track(pen, journey.track_home, "#e0691f", weight)
-  draw_marker(pen, journey.wader.position, journey.heading, weight)
 }
 
 // The track is broken where the rapids took her.

@@ -72,7 +72,7 @@ pub fn draw(pen: Pen, journey: Journey, ways: [Way?], effects: Effects, camera: 
   }
 
   draw_depths(pen, journey.wader, camera)
-  draw_flood_marks(pen, journey)
+  draw_flood_marks(pen, journey, 0.7, center => camera.sees(center, 1.0))
   if journey.stage is :homeward | :home { draw_ways_home(pen, journey.wader, ways) }
   if effects.balk is some(balk) {
     flash = 0.6 * (balk.age * 8.0).sin().abs()
@@ -100,18 +100,20 @@ fn draw_depths(pen: Pen, wader: Wader, camera: Camera) {
   })
 }
 
-pub fn draw_flood_marks(pen: Pen, journey: Journey) {
-  claim before draw_flood_mark(_, square) { flood.drowns(journey, square) }
+pub fn draw_flood_marks(pen: Pen, journey: Journey, size: F64, is_in_view: fn(Vector) -> Bool) {
+  claim before draw_flood_mark(_, square, _) { flood.drowns(journey, square) }
 
   for square, _ in journey.wader.soundings {
-    if flood.drowns(journey, square) { draw_flood_mark(pen, square) }
+    if is_in_view(square.center()) and flood.drowns(journey, square) {
+      draw_flood_mark(pen, square, size)
+    }
   }
 }
 
 // It takes one corner of the tile, which leaves the number and most of the color in view.
-fn draw_flood_mark(pen: Pen, square: Square) {
+fn draw_flood_mark(pen: Pen, square: Square, size: F64) {
   corner = square.center() + at(side, -side) / 2.0
-  brush.polygon(pen, [corner, corner - at(0.7, 0.0), corner + at(0.0, 0.7)], flood_mark_color)
+  brush.polygon(pen, [corner, corner - at(size, 0.0), corner + at(0.0, size)], flood_mark_color)
   pen.close_path()
   brush.stroke(pen, 0.07, "#2c2722")
 }
