@@ -24,8 +24,9 @@ pub proof fn no_refusal_is_a_surprise(at_village: Journey, square: Square) {
       and not at_village.wader.knows_too_deep(square))
 }
 
-pub spec fn homeward(at_village: Journey) -> Journey {
-  var journey = at_village
-  journey.start_home()
-  journey
+// The journey once she has turned for home. Anywhere but at the village, that changes nothing.
+pub spec fn homeward(journey: Journey) -> Journey {
+  var turned = journey
+  turned.start_home()
+  turned
 }

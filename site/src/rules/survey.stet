@@ -1,14 +1,19 @@
 // All that's known of a river, which is its shores and the squares that she has felt. The ways are
 // worked out from this, so they can't give the bed away.
 import ./depth { Depth, depth_over, is_too_deep }
+import ./flood { homeward }
 import ./grid { Square }
 import ./journey { Journey }
+import ./load
 import ./surface { Surface }
 import ./wader { Soundings }
 
 pub data Survey { surface: Surface, soundings: Soundings }
 
 pub fn Survey.of(journey: Journey) -> Survey {
+  claim identical(result.surface, journey.surface)
+  claim identical(result.soundings, journey.wader.soundings)
+
   Survey { surface: journey.surface, soundings: journey.wader.soundings }
 }
 
@@ -57,4 +62,13 @@ pub spec fn Survey.total_in_flood(self, chain: [Square]) -> Int {
   claim result >= 0
 
   chain.sum(square => @in_flood(square))
+}
+
+// No square of a known way wets a box on the way home, by the real bed and not just by the map.
+pub proof fn a_known_way_is_safe(journey: Journey, channel: Int, chain: [Square]) {
+  require Survey.of(journey).is_known_way(channel, chain)
+  claim every square in chain {
+    journey.wader.soundings.has(square)
+      and homeward(journey).wader.true_depth(square) <= load.height_of(1)
+  }
 }
