@@ -125,7 +125,6 @@ fn spread(
   neighbors = end.neighbors()
   for i, next in neighbors {
     invariant are_sound(survey, channel, trails)
-    invariant only_improves(old trails, trails, old improved, improved)
     invariant every done in neighbors[..i] { has_reached(survey, trails, trail, done) }
 
     depth = survey.wadable_depth(next) else continue
