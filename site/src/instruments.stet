@@ -13,7 +13,7 @@ import ./words
 pub view LoadPanel() {
   live depth = game.journey.wader.depth()
   live sliding = game.journey.sliding_speed()
-  live dry_count = load.box_count - load.wet_count(game.journey.wader.deepest)
+  live dry_count = load.box_count - load.wet_count(game.journey.watermark())
 
   <section class="panel load" aria-label="Her load">
     <canvas

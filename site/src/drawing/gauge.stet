@@ -81,7 +81,7 @@ fn draw_trunk(pen: Pen, lowered: F64, reach: F64) {
 fn draw_rack(pen: Pen, boxes: [BallotBox]) {
   for x in [-1.02, 0.12] { brush.line(pen, [at(x, 1.8), at(x, 3.2)], 0.05, "#5b3d1e") }
   for box in boxes {
-    bottom = F64(load.height_of(box.number)) / 10.0
+    bottom = F64(load.height_of(box.number, :usual)) / 10.0
     center = at(if box.number % 2 == 1 { -0.73 } else { -0.17 }, bottom + 0.2)
     (tin, ink) = elephant.box_colors(box)
     brush.slab(pen, center, 0.56, 0.42, "#39302b", corner: 0.05)

@@ -2,6 +2,7 @@
 import ./depth { is_too_deep }
 import ./grid { Square }
 import ./journey { Journey }
+import ./load { Lashing }
 
 // Whether a square has a flood mark.
 pub fn drowns(journey: Journey, square: Square) -> Bool {
@@ -16,17 +17,17 @@ pub fn drowns(journey: Journey, square: Square) -> Bool {
 }
 
 // The marked squares are just those that she doesn't refuse at the village, and will once she has
-// started for home.
-pub proof fn no_refusal_is_a_surprise(at_village: Journey, square: Square) {
+// started for home, however the boxes are lashed.
+pub proof fn no_refusal_is_a_surprise(at_village: Journey, lashing: Lashing, square: Square) {
   require at_village.stage == :at_village
   claim drowns(at_village, square)
-    == (homeward(at_village).wader.knows_too_deep(square)
+    == (homeward(at_village, lashing).wader.knows_too_deep(square)
       and not at_village.wader.knows_too_deep(square))
 }
 
 // The journey once she has turned for home. Anywhere but at the village, that changes nothing.
-pub spec fn homeward(journey: Journey) -> Journey {
+pub spec fn homeward(journey: Journey, lashing: Lashing) -> Journey {
   var turned = journey
-  turned.start_home()
+  turned.start_home(lashing: lashing)
   turned
 }

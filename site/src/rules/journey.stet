@@ -1,9 +1,10 @@
 // A trip to a village and back, moved on a moment at a time by the player's orders.
 import math { pi }
+import ./depth { Depth }
 import ./footing
 import ./frame { longest_tick }
 import ./grid { Square, is_on_grid, reach_meters, square_at }
-import ./load { BallotBox }
+import ./load { BallotBox, BoxNumber, Lashing }
 import ./moment { corner_of, has_charted, has_waded, is_stride, is_within_stride }
 import ./riverbed { River }
 import ./surface { Surface, landing_meters }
@@ -40,6 +41,9 @@ pub type Journey {
   pub readonly seconds: F64 = 0.0,
   pub readonly track_out: List<Vector> = [],
   pub readonly track_home: List<Vector> = [],
+  pub readonly lashing: Lashing = :usual,
+  // The deepest water that she was in on the way out, once she has reached the village.
+  pub readonly deepest_out: Depth = 0,
   // The state of the boxes at each arrival so far.
   pub readonly at_village: List<BallotBox> = [],
   pub readonly at_home: List<BallotBox> = [],
@@ -48,15 +52,14 @@ pub type Journey {
   // She's always over the bed, so the square that she's said to be in is really under her.
   claim is_in_reach(@surface, @wader.position)
   claim @speed.abs() <= 2.7
+  // The boxes hang at their usual heights until she starts for home.
+  claim @stage is :homeward | :home or @lashing == :usual
+  claim if @stage == :outward { @deepest_out == 0 }
   // On arrival, the report is of the boxes as they are.
-  claim if @stage == :at_village { load.is_report_of(@at_village, @wader.deepest) }
-  claim if @stage == :home { load.is_report_of(@at_home, @wader.deepest) }
-  // A box that was wet at the village is wet from then on.
-  claim if @stage != :outward {
-    @at_village.size == load.box_count and every box in @at_village {
-      box.condition == :dry or @wader.deepest > load.height_of(box.number)
-    }
-  }
+  claim if @stage == :at_village { @deepest_out == @wader.deepest }
+  claim if @stage == :home { load.is_report_of(@at_home, @watermark()) }
+  // The village's report stands, so a box that was wet there is wet from then on.
+  claim if @stage != :outward { load.is_report_of(@at_village, @deepest_out) }
 
 pub fn Journey.new(take river: River) -> Journey {
   claim result.wader.soundings.is_empty() and result.stage == :outward and result.seconds == 0.0
@@ -81,27 +84,49 @@ fn setting_off_point(surface: Surface, stage: Stage) -> Vector {
 }
 
 pub fn Journey.is_under_way(self) -> Bool { @stage is :outward | :homeward }
-pub fn Journey.boxes(self) -> List<BallotBox> { load.inspect(@wader.deepest) }
+pub fn Journey.boxes(self) -> List<BallotBox> { load.inspect(@watermark()) }
 pub fn Journey.trunk_tip(self) -> Vector { @wader.position + @trunk.tip(@heading) }
 pub fn Journey.daylight_left(self) -> F64 { F64(@surface.village.daylight) - @seconds }
+
+// How far up the load the water has come, as a depth that would do the same at the usual heights.
+pub fn Journey.watermark(self) -> Depth {
+  claim every number: BoxNumber {
+    (result > load.height_of(number, :usual)) == @has_wet(number)
+  }
+
+  max(@deepest_out, @wader.deepest - @lashing.lift)
+}
+
+// The water has been above a box's bottom, as it hung at the time.
+pub spec fn Journey.has_wet(self, number: BoxNumber) -> Bool {
+  @deepest_out > load.height_of(number, :usual) or @wader.deepest > load.height_of(number, @lashing)
+}
 
 pub fn Journey.sliding_speed(self) -> F64 {
   footing.sliding_speed(@wader.depth(), @surface.current_at(@wader.position), @heading)
 }
 
-// She turns round where she came ashore. It does nothing unless she's at the village.
-pub fn Journey.start_home(edit self) {
-  claim keeps_faith(old @wader, @wader) and identical(@wader.soundings, old @wader.soundings)
-  claim identical(@wader.position, old @wader.position) and identical(@seconds, old @seconds)
+// The boxes are lashed for the way home, and she turns round where she came ashore. It does nothing
+// unless she's at the village.
+pub fn Journey.start_home(edit self, lashing: Lashing = :usual) {
+  claim @wader.has_same_bed(old @wader) and identical(@wader.soundings, old @wader.soundings)
+  claim identical(@wader.position, old @wader.position) and dries_no_box(old self, self)
   claim identical(@surface, old @surface) and @at_village == old @at_village
+  claim @deepest_out == old @deepest_out
   claim if old @stage == :at_village {
-    @stage == :homeward and @wader.rise > old @wader.rise
+    @stage == :homeward
+      and @wader.rise > old @wader.rise
+      and @wader.deepest == @wader.depth()
+      and @lashing == lashing
+      and @seconds == if lashing == :high { old @seconds + 30.0 } else { old @seconds }
   } else {
     identical(self, old self)
   }
 
   if @stage != :at_village { return }
   @wader.raise_river(@surface.village.rise)
+  @lashing = lashing
+  @seconds += F64(lashing.seconds)
   @stage = :homeward
   @heading = pi
 }
@@ -110,6 +135,11 @@ pub fn Journey.tick(edit self, seconds: F64, orders: Orders) -> List<Event> {
   proved require 0.0 <= seconds <= longest_tick
   claim keeps_faith(old @wader, @wader)
   claim if not old @is_under_way() { identical(self, old self) }
+  claim @lashing == old @lashing and dries_no_box(old self, self)
+
+  // There's news of a ducking just when a box has got wet.
+  claim result.has(:soaked)
+    == any number: BoxNumber { @has_wet(number) and not (old self).has_wet(number) }
 
   // A tick is a stride of her own to some point, then a slide from there, then a touch of her
   // trunk. Nothing else moves her, wets a box or goes on the map.
@@ -144,7 +174,8 @@ pub fn Journey.tick(edit self, seconds: F64, orders: Orders) -> List<Event> {
   }
 
   claim identical(@surface, old @surface)
-  claim old @stage == :outward or @at_village == old @at_village
+  claim old @stage == :outward
+    or (@at_village == old @at_village and @deepest_out == old @deepest_out)
 
   // Daylight goes by the tick, and only the rapids cost more.
   claim if old @is_under_way() {
@@ -156,7 +187,7 @@ pub fn Journey.tick(edit self, seconds: F64, orders: Orders) -> List<Event> {
 
   var events = List<Event>()
   if not @is_under_way() { return events }
-  deepest_before = @wader.deepest
+  watermark_before = @watermark()
   @seconds += seconds
   @walk(seconds, orders, edit events)
   spec stood = @wader.position
@@ -168,7 +199,7 @@ pub fn Journey.tick(edit self, seconds: F64, orders: Orders) -> List<Event> {
   @sweep(seconds, orders.is_sweeping, edit events)
   prove has_waded(old @wader, stood, @wader)
   prove has_charted(old @wader, stood, @wader, moment.touched_by(trunk, @wader.position, @heading))
-  if load.wet_count(@wader.deepest) > load.wet_count(deepest_before) { events.push(:soaked) }
+  if load.wet_count(@watermark()) > load.wet_count(watermark_before) { events.push(:soaked) }
   @leave_track()
   if @has_crossed() {
     @arrive()
@@ -178,7 +209,11 @@ pub fn Journey.tick(edit self, seconds: F64, orders: Orders) -> List<Event> {
   events
 }
 
-// The bed is the same, the map has lost nothing, and no box has dried.
+spec fn dries_no_box(before: Journey, after: Journey) -> Bool {
+  every number: BoxNumber { after.has_wet(number) or not before.has_wet(number) }
+}
+
+// The bed is the same, the map has lost nothing, and no ducking has been forgotten.
 spec fn keeps_faith(before: Wader, after: Wader) -> Bool {
   after.has_same_bed(before) and after.deepest >= before.deepest and every square: Square {
     not before.soundings.has(square) or after.soundings.has(square)
@@ -314,6 +349,7 @@ fn Journey.arrive(edit self) {
   @trunk = Trunk()
   if @stage == :outward {
     @at_village = @boxes()
+    @deepest_out = @wader.deepest
     @stage = :at_village
   } else {
     @at_home = @boxes()

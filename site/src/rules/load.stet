@@ -10,21 +10,30 @@ pub type BoxNumber = Int where 1 <= it <= box_count
 pub type Condition = dry | wet
 pub data BallotBox { number: BoxNumber, condition: Condition }
 
-// How high the bottom of a box is above her feet.
-pub fn height_of(number: BoxNumber) -> Depth {
-  claim result == [18, 20, 22, 24, 26, 28][number - 1]
-
-  wading_limit + stagger * (number - 1)
+// How many decimeters a lashing lifts every box, and how many seconds of daylight it takes.
+pub table Lashing | lift: Depth | seconds: Int {
+  usual           | 0           | 0
+  high            | 2           | 30
 }
 
-// Each box is listed once, in order, and is wet just if the water came above its bottom.
+// How high the bottom of a box is above her feet.
+pub fn height_of(number: BoxNumber, lashing: Lashing) -> Depth {
+  claim if lashing == :usual { result == [18, 20, 22, 24, 26, 28][number - 1] }
+  claim if lashing == :high { result == [20, 22, 24, 26, 28, 30][number - 1] }
+
+  wading_limit + lashing.lift + stagger * (number - 1)
+}
+
+// Each box is listed once, in order, and is wet just if the water came above its usual bottom.
 pub spec fn is_report_of(boxes: [BallotBox], deepest: Depth) -> Bool {
   boxes.size == box_count
     and (every i in 0..box_count { boxes[i].number == i + 1 })
-    and every box in boxes { (box.condition == :wet) == (deepest > height_of(box.number)) }
+    and every box in boxes {
+      (box.condition == :wet) == (deepest > height_of(box.number, :usual))
+    }
 }
 
-// The state of every box, given the deepest water that she has been in.
+// The state of every box, if she has been in water this deep with them at their usual heights.
 pub fn inspect(deepest: Depth) -> List<BallotBox> {
   claim is_report_of(result, deepest)
 
@@ -33,7 +42,7 @@ pub fn inspect(deepest: Depth) -> List<BallotBox> {
 
   List.filled_by(box_count, index => {
     number = index + 1
-    BallotBox { number, condition: if deepest > height_of(number) { :wet } else { :dry } }
+    BallotBox { number, condition: if deepest > height_of(number, :usual) { :wet } else { :dry } }
   })
 }
 

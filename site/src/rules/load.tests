@@ -1,9 +1,9 @@
 import fnv
 import random
-import ./journey { Journey, Orders }
-import ./riverbed { River }
+import ./journey { Event, Journey, Orders }
+import ./riverbed { Bed, River }
 import ./stars { Star }
-import ./village { Village }
+import ./village { RiverNumber, Village }
 
 // A second's orders from a careless player, who weaves toward the far bank and sweeps now and then.
 fn careless_orders(journey: Journey, edit rng: random.Rng) -> Orders {
@@ -56,4 +56,99 @@ test "with the usual lashing, the same orders give the same journey, boxes, time
   })
 
   expect hashes == ["2eb1afa8eb7715de", "40eebd15fa943883", "2ea6b2c317fa6aaa", "4f2c117cf526f878"]
+}
+
+fn walk_across(edit journey: Journey) -> List<Event> {
+  var events = List<Event>()
+  while journey.is_under_way() { events.append(journey.tick(0.02, Orders { pace: 1.0 })) }
+  events
+}
+
+fn at_amtola(river: River) -> Journey {
+  var journey = Journey(river)
+  _ = walk_across(edit journey)
+  journey
+}
+
+fn earned(journey: Journey) -> List<Star> {
+  Star.all.filter(star => stars.is_earned(star, journey))
+}
+
+test "lashed higher, each box stays dry in 0.2 m more water, and level water doesn't wet it" {
+  (number, deepest, usual, high) = each<(RiverNumber, Int, List<Int>, List<Int>)>(
+    (106, 20, [1], []),
+    (184, 21, [1, 2], [1]),
+    (179, 29, [1, 2, 3, 4, 5, 6], [1, 2, 3, 4, 5]),
+  )
+  (lashing, wet) = each((Lashing.usual, usual), (Lashing.high, high))
+  var journey = at_amtola(River(:amtola, number))
+  expect wet_numbers(journey.at_village) == []
+  journey.start_home(lashing: lashing)
+  expect walk_across(edit journey).has(:soaked) == (wet != [])
+  expect journey.wader.deepest == deepest and wet_numbers(journey.at_home) == wet
+  expect earned(journey).has(:home_dry) == (wet == [])
+}
+
+test "lashing takes 30 seconds, once, and only at the village" {
+  var journey = Journey(River(:amtola, 106))
+  journey.start_home(lashing: :high)
+  expect journey.lashing == :usual and journey.seconds == 0.0
+  _ = walk_across(edit journey)
+  arrival = journey.seconds
+  for lashing in [Lashing.high, :high, :usual] {
+    journey.start_home(lashing: lashing)
+    expect journey.lashing == :high and journey.seconds == arrival + 30.0
+  }
+}
+
+test "lashing can bring on the night, which costs only the daylight's star" {
+  var journey = Journey(River(:amtola, 106))
+  for _ in 0..90 * 50 { _ = journey.tick(0.02, Orders {}) }
+  _ = walk_across(edit journey)
+  expect journey.daylight_left().ceil() == 25.0
+  journey.start_home(lashing: :high)
+  expect journey.daylight_left().ceil() == -5.0
+  _ = walk_across(edit journey)
+  expect journey.seconds.floor() == 151.0 and earned(journey) == [:delivered_dry, :home_dry]
+}
+
+// She wades a ditch of one depth on the way out. Then she goes home some way upstream, where it has
+// another depth in flood.
+test "lashing dries no box, and there's news only of a box that has just got wet" {
+  (out, back) = (each(17..=30), each(17..=32))
+  bed = Bed.of(square => match square.column {
+    18 => if square.row >= 11 { out } else { back - 3 }
+    else => -10
+  })
+
+  var journey = at_amtola(River { surface: River(:amtola, 1).surface, bed })
+  wet_out = [18, 20, 22, 24, 26, 28].count(bottom => out > bottom)
+  wet_back = [20, 22, 24, 26, 28, 30].count(bottom => back > bottom)
+  journey.start_home(lashing: :high)
+  expect journey.boxes() == journey.at_village and wet_numbers(journey.boxes()).size == wet_out
+  for _ in 0..15 { _ = journey.tick(0.02, Orders { turn: 1.0 }) }
+  duckings = walk_across(edit journey).count(event => event == :soaked)
+  expect journey.wader.deepest == back and duckings == Int(wet_back > wet_out)
+  expect wet_numbers(journey.at_home) == List.filled_by(max(wet_out, wet_back), i => i + 1)
+  expect earned(journey).has(:home_dry) == (out <= 18 and back <= 20)
+}
+
+test "lashing changes nothing about where she walks, slides or refuses, or what goes on the map" (
+  village: Village,
+  number: RiverNumber,
+) {
+  var usual = Journey(River(village, number)), rng = random.new(number)
+  _ = log_crossing(edit usual, edit rng)
+  var high = copy usual
+  usual.start_home(lashing: :usual)
+  high.start_home(lashing: :high)
+  for _ in 0..60 {
+    orders = careless_orders(usual, edit rng)
+    for _ in 0..50 {
+      expect high.tick(0.02, orders).filter(event => event != :soaked)
+        == usual.tick(0.02, orders).filter(event => event != :soaked)
+    }
+
+    expect high.wader == usual.wader and high.stage == usual.stage
+  }
 }

@@ -9,7 +9,8 @@ pub table Star  | goal: Str {
 }
 
 pub fn is_earned(star: Star, journey: Journey) -> Bool {
-  // Each star is earned just when its goal is met. No box is wet until the water is over 1.8 m.
+  // Each star is earned just when its goal is met. No box is wet until the water is over 1.8 m,
+  // or 2.0 m on the way home if they're lashed higher.
   claim if star == :delivered_dry {
     result
       == (journey.stage != :outward and every box in journey.at_village { box.condition == :dry })
@@ -19,9 +20,7 @@ pub fn is_earned(star: Star, journey: Journey) -> Bool {
     result == (journey.wader.deepest <= 18)
   }
 
-  claim if star == :home_dry {
-    result == (journey.stage == :home and journey.wader.deepest <= 18)
-  }
+  claim if star == :home_dry { result == (journey.stage == :home and has_kept_dry(journey)) }
 
   claim if star == :before_dark {
     result == (journey.stage == :home and journey.seconds < F64(journey.surface.village.daylight))
@@ -29,7 +28,7 @@ pub fn is_earned(star: Star, journey: Journey) -> Bool {
 
   // Nothing is earned for a trip home that hasn't been made, or for a wet box.
   claim if result and star != :delivered_dry { journey.stage == :home }
-  claim if result and star == :home_dry { journey.wader.deepest <= load.height_of(1) }
+  claim if result and star == :home_dry { not journey.has_wet(1) }
 
   match star {
     :delivered_dry => journey.stage != :outward and are_dry(journey.at_village)
@@ -45,11 +44,16 @@ pub fn count_earned(journey: Journey) -> Int {
       + Int(is_earned(:before_dark, journey))
 
   // A player who has kept every box dry, and is home in time, is never short of a star.
-  claim if journey.stage == :home and journey.wader.deepest <= 18 {
+  claim if journey.stage == :home and has_kept_dry(journey) {
     result == if journey.daylight_left() > 0.0 { 3 } else { 2 }
   }
 
   Star.all.count(star => is_earned(star, journey))
+}
+
+spec fn has_kept_dry(journey: Journey) -> Bool {
+  journey.deepest_out <= 18
+    and journey.wader.deepest <= if journey.lashing == :high { 20 } else { 18 }
 }
 
 fn are_dry(boxes: [BallotBox]) -> Bool { boxes.all(box => box.condition == :dry) }

@@ -4,7 +4,7 @@ import ./depth { Depth, depth_over, is_too_deep }
 import ./flood { homeward }
 import ./grid { Square }
 import ./journey { Journey }
-import ./load
+import ./load { Lashing }
 import ./surface { Surface }
 import ./wader { Soundings }
 
@@ -65,10 +65,15 @@ pub spec fn Survey.total_in_flood(self, chain: [Square]) -> Int {
 }
 
 // No square of a known way wets a box on the way home, by the real bed and not just by the map.
-pub proof fn a_known_way_is_safe(journey: Journey, channel: Int, chain: [Square]) {
+pub proof fn a_known_way_is_safe(
+  journey: Journey,
+  lashing: Lashing,
+  channel: Int,
+  chain: [Square],
+) {
   require Survey.of(journey).is_known_way(channel, chain)
   claim every square in chain {
     journey.wader.soundings.has(square)
-      and homeward(journey).wader.true_depth(square) <= load.height_of(1)
+      and homeward(journey, lashing).wader.true_depth(square) <= load.height_of(1, :usual)
   }
 }

@@ -20,7 +20,7 @@ pub type Wader {
   pub readonly position: Vector,
   pub readonly square: Square,
   pub readonly soundings: Soundings,
-  // The deepest water that she has been in, which decides which boxes are wet.
+  // The deepest water that she has been in on this crossing, which decides which boxes it wets.
   pub readonly deepest: Depth,
 }
   claim @square == square_at(@position)
@@ -104,13 +104,13 @@ pub fn Wader.carry(edit self, to: Vector) {
   @deepest = max(@deepest, depth_over(@bed.level(@square), @rise))
 }
 
-// The river rises over the same bed, and she keeps her map.
+// The river rises over the same bed for another crossing, and she keeps her map.
 pub fn Wader.raise_river(edit self, rise: Rise) {
   claim identical(self, Wader { ..old self, rise, deepest: @deepest })
-  claim @deepest == max(old @deepest, @depth())
+  claim @deepest == @depth()
 
   @rise = rise
-  @deepest = max(@deepest, depth_over(@bed.level(@square), rise))
+  @deepest = depth_over(@bed.level(@square), rise)
 }
 
 pub spec fn Wader.knows_too_deep(self, square: Square) -> Bool {
