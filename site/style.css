@@ -380,6 +380,7 @@ dialog.full-chart {
   .sheet h2 { font-size: 24px }
   .sheet footer button { flex: auto }
   .boxes { gap: 4px }
+  .forecast { font-size: 14px }
 }
 
 @media (max-width: 759px), (max-height: 730px) {
@@ -398,6 +399,7 @@ dialog.full-chart {
   .menu hgroup p { font-size: 13px }
   .sheet .stack { --gap: 10px }
   .sheet h2 { font-size: 22px }
+  .sheet hgroup { display: flex; flex-wrap: wrap; align-items: baseline; gap: 0 12px }
   .boxes li { padding: 12px 0 4px }
   .boxes li::before { top: 5px }
   .boxes b { font-size: 20px }

@@ -221,7 +221,7 @@ fn out_of_view(tab: BrowserTab, panel: Str, parts: [Str]) -> List<Text> {
 
 test "on any phone, each screen opens with what it has to say and its buttons in view" {
   set_time_limit(10m)
-  (width, height) = each((568, 320), (844, 390), (320, 568), (360, 640))
+  (width, height) = each((568, 320), (844, 390), (320, 568), (360, 640), (640, 360))
   tab = open_blank_tab()
   tab.add_touch_screen()
   tab.resize(width, height)
@@ -237,7 +237,7 @@ test "on any phone, each screen opens with what it has to say and its buttons in
   pause = out_of_view(tab, "dialog", ["footer", "h2", "canvas"])
   tab.click("Carry on")
   walk_blindly_across(tab)
-  village = out_of_view(tab, "dialog", ["footer", "hgroup", ".boxes", ".forecast"])
+  village = out_of_view(tab, "dialog", ["footer", "hgroup", ".boxes", ".forecast", "label"])
   tab.click("Start for home")
   hold(tab, "right", 300ms)
   walk_blindly_across(tab)

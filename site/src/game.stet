@@ -22,6 +22,9 @@ pub var journey = Journey(River(village_in_address(), river_in_address()))
 pub var effects = Effects {}
 pub var mahout = Mahout()
 
+// The checkbox in the village's report. It's kept here so that it outlasts a look at the chart.
+pub var will_lash_higher = false
+
 // The journey changes on every frame, and the survey only with a new sounding, so the search for
 // the ways runs only then.
 live survey = Survey.of(@journey)
@@ -60,8 +63,10 @@ pub fn begin_crossing() {
   @screen = :playing
 }
 
+pub fn plan_lashing(is_higher: Bool) { @will_lash_higher = is_higher }
+
 pub fn start_home() {
-  @journey.start_home()
+  @journey.start_home(lashing: if @will_lash_higher { :high } else { :usual })
   begin_crossing()
 }
 
@@ -106,6 +111,7 @@ task play {
   controls.let_go()
   controls.lift_trunk()
   records.record(@village, stars.count_earned(@journey))
+  @will_lash_higher = false
   @screen = :cheering
 }
 

@@ -4,7 +4,7 @@ import widgets/dialog { AlertDialog }
 import ./game
 import ./instruments { Channels, RiverMap }
 import ./rules/depth { in_meters }
-import ./rules/load { BallotBox }
+import ./rules/load { BallotBox, Lashing }
 import ./rules/stars { Star }
 import ./words
 
@@ -21,6 +21,14 @@ pub view VillageReport() {
           " on the way home, over the same bed."
         </span>
       </p>
+      <label>
+        <input
+          type="checkbox"
+          checked={game.will_lash_higher}
+          on.change={game.plan_lashing(checked)}
+        />
+        "Lash the boxes {in_meters(Lashing.high.lift)} m higher (takes {Lashing.high.seconds} seconds)"
+      </label>
       <Channels/>
       <RiverMap/>
       <footer>
