@@ -1,6 +1,6 @@
 // Holding Up takes her over Amtola 106 with every box dry, and into 2.0 m of water on the way home.
-import test_tabs { BrowserTab, becomes_true, css, open_tab, role, wait }
-import ./helpers { on_the_bank, readings, walk_blindly_across }
+import test_tabs { BrowserTab, TestColor, becomes_true, css, open_tab, role, wait }
+import ./helpers { hex_of, hold, on_the_bank, readings, walk_blindly_across }
 
 with test_tabs
 
@@ -129,4 +129,54 @@ test "a box that got wet on the way out is still wet once it's lashed higher" {
   tab.click(checkbox)
   tab.click("Start for home")
   expect readings(tab)[3] == "1 of 6"
+}
+
+// The side view's color at a point that's so many meters ahead of her and above the bed.
+fn side_view_color(tab: BrowserTab, x: F64, y: F64) -> TestColor {
+  scale = tab.bounding_box(css(".load canvas")).width / 280.0
+  tab.color_at(css(".load canvas"), (131.6 + 46.0 * x) * scale, (176.0 - 46.0 * y) * scale)
+}
+
+// The heights in decimeters of the red line, and of the bottom and the top of the odd boxes' stack
+// and the even ones'. The boxes have to be dry.
+fn heights_in_side_view(tab: BrowserTab) -> List<Int> {
+  tab.resize(1000, 600)
+  wait(200ms)
+  heights = List.filled_by(11, i => 16 + 2 * i)
+  var found = heights.filter(height => [2.9, 2.96, 3.02, 3.08].any(x => {
+    color = side_view_color(tab, x, F64(height) / 10.0)
+    color.r > color.g + 40
+  }))
+
+  for x in [-0.92, -0.36] {
+    tins = heights.filter(it => hex_of(side_view_color(tab, x, F64(it + 1) / 10.0)) == "#fbf3dd")
+    found.extend([tins[0], tins[tins.size - 1] + 2])
+  }
+
+  tab.resize(480, 480)
+  found
+}
+
+fn first_lesson(tab: BrowserTab) -> Text {
+  tab.press("escape")
+  tab.texts(css(".lessons li"))[0]
+}
+
+test "the side view and the pause have the lashing through a restart, but not on a new journey" {
+  set_time_limit(5m)
+  tab = at_amtola(106)
+  tab.click(checkbox)
+  expect heights_in_side_view(tab) == [18, 18, 30, 20, 32]
+  tab.click("Start for home")
+  expect heights_in_side_view(tab) == [20, 20, 32, 22, 34]
+  hold(tab, "up", 9s)
+  expect first_lesson(tab)
+    == "The lowest box hangs at 2.0 m. She refuses anything over 1.8 m, if she has felt it first."
+  tab.click("Restart this crossing")
+  expect clock(tab) == "1:25 until dark"
+  expect_a_dry_way_home(tab)
+  tab.click("On to Bogoli")
+  expect clock(tab) == "3:30 until dark" and heights_in_side_view(tab) == [18, 18, 30, 20, 32]
+  expect first_lesson(tab)
+    == "The lowest box hangs at 1.8 m. She refuses anything deeper, if she has felt it first."
 }

@@ -2,7 +2,7 @@ import widgets/dialog { Dialog }
 import widgets/shortcuts { KeyCaps }
 import ./game
 import ./instruments { RiverMap }
-import ./rules/depth { in_meters, wading_limit }
+import ./words
 
 pub view PauseDialog(...dialog) {
   <Dialog class="sheet" aria-label="Paused" on.close={game.resume()} ...>
@@ -10,10 +10,7 @@ pub view PauseDialog(...dialog) {
       <h2>"Paused"</h2>
       <RiverMap/>
       <ul class="lessons">
-        <li>
-          "The lowest box hangs at {in_meters(wading_limit)} m. She refuses anything deeper, "
-          "if she has felt it first."
-        </li>
+        <li>{words.limits(game.journey.lashing)}</li>
         <li>"Deep water lifts her, and she slides. Angle her upstream to hold her line."</li>
         <li>"She's slow while she sweeps, so lift her trunk over ground that you know."</li>
       </ul>

@@ -1,7 +1,7 @@
 // The sentences that the page makes from a journey.
-import ./rules/depth { in_meters }
+import ./rules/depth { in_meters, wading_limit }
 import ./rules/journey { Journey }
-import ./rules/load { BallotBox }
+import ./rules/load { BallotBox, Lashing }
 import ./rules/ways { Way }
 
 pub fn errand(journey: Journey) -> Text {
@@ -35,6 +35,12 @@ expect verdict(load.inspect(18)) == "Every box is dry."
 expect verdict(load.inspect(19)) == "Box 1 is wet."
 expect verdict(load.inspect(23)) == "Boxes 1, 2 and 3 are wet."
 expect verdict(load.inspect(29)) == "Every box is wet."
+
+pub fn limits(lashing: Lashing) -> Text {
+  lowest = in_meters(load.height_of(1, lashing))
+  too_deep = if lashing == :usual { "deeper" } else { "over {in_meters(wading_limit)} m" }
+  "The lowest box hangs at {lowest} m. She refuses anything {too_deep}, if she has felt it first."
+}
 
 // The player counts the channels from 1.
 pub fn way_over(channel: Int, best: Way?) -> Text {

@@ -1,9 +1,9 @@
 // The elephant from the side, with the water against her load. The pen measures in meters, with y
 // going up from the bed, so each box is drawn at the height that the rules give it.
 import browser
-import ../rules/depth { wading_limit }
+import ../rules/depth { Depth, in_meters }
 import ../rules/journey { Journey }
-import ../rules/load { BallotBox }
+import ../rules/load { BallotBox, Lashing }
 import ../rules/vector { Vector }
 import ./brush { Pen, at, blend }
 import ./effects { Effects }
@@ -23,10 +23,10 @@ pub fn draw(pen: Pen, journey: Journey, effects: Effects, time: F64) {
   draw_body(pen, time)
   draw_mahout(pen)
   draw_head(pen, journey.trunk.lowered, journey.trunk.tip(0.0).x, time)
-  draw_rack(pen, journey.boxes())
+  draw_rack(pen, journey.boxes(), journey.lashing)
   draw_water(pen, effects.waterline, time)
   brush.slab(pen, at(0.0, -0.25), 7.0, 0.5, "#6b5236")
-  draw_ruler(pen)
+  draw_ruler(pen, load.height_of(1, journey.lashing))
 }
 
 fn draw_legs(pen: Pen, gait: F64, offset: F64, color: Str) {
@@ -78,10 +78,11 @@ fn draw_trunk(pen: Pen, lowered: F64, reach: F64) {
   brush.disc(pen, tip, 0.08, freckle)
 }
 
-fn draw_rack(pen: Pen, boxes: [BallotBox]) {
-  for x in [-1.02, 0.12] { brush.line(pen, [at(x, 1.8), at(x, 3.2)], 0.05, "#5b3d1e") }
+fn draw_rack(pen: Pen, boxes: [BallotBox], lashing: Lashing) {
+  lift = F64(lashing.lift) / 10.0
+  for x in [-1.02, 0.12] { brush.line(pen, [at(x, 1.8 + lift), at(x, 3.2 + lift)], 0.05, "#5b3d1e") }
   for box in boxes {
-    bottom = F64(load.height_of(box.number, :usual)) / 10.0
+    bottom = F64(load.height_of(box.number, lashing)) / 10.0
     center = at(if box.number % 2 == 1 { -0.73 } else { -0.17 }, bottom + 0.2)
     (tin, ink) = elephant.box_colors(box)
     brush.slab(pen, center, 0.56, 0.42, "#39302b", corner: 0.05)
@@ -97,12 +98,12 @@ fn draw_water(pen: Pen, depth: F64, time: F64) {
   brush.line(pen, top, 0.04, "#fff6dc")
 }
 
-fn draw_ruler(pen: Pen) {
-  limit = F64(wading_limit) / 10.0
+fn draw_ruler(pen: Pen, lowest_box: Depth) {
+  limit = F64(lowest_box) / 10.0
   pen.set_line_dash([0.1, 0.12])
   brush.line(pen, [at(-2.0, limit), at(3.3, limit)], 0.03, "#9c1f33")
   pen.set_line_dash([])
-  upright_label(pen, "{limit} m", at(-2.42, limit), 0.24, "#9c1f33")
+  upright_label(pen, "{in_meters(lowest_box)} m", at(-2.42, limit), 0.24, "#9c1f33")
   for meters in [1, 3] {
     upright_label(pen, "{meters} m", at(-2.42, F64(meters)), 0.22, "#4d4437")
   }
