@@ -1,6 +1,6 @@
 // Holding Up takes her over Amtola 106 with every box dry, and into 2.0 m of water on the way home.
 import test_tabs { BrowserTab, TestColor, becomes_true, css, open_tab, role, wait }
-import ./helpers { hex_of, hold, on_the_bank, readings, walk_blindly_across }
+import ./helpers { hex_of, hold, map_color, on_the_bank, readings, walk_blindly_across }
 
 with test_tabs
 
@@ -179,4 +179,18 @@ test "the side view and the pause have the lashing through a restart, but not on
   expect clock(tab) == "3:30 until dark" and heights_in_side_view(tab) == [18, 18, 30, 20, 32]
   expect first_lesson(tab)
     == "The lowest box hangs at 1.8 m. She refuses anything deeper, if she has felt it first."
+}
+
+// On the way out she felt 1.4, 1.6, 1.6 and 1.4 m in these squares.
+test "ticked, the map still colors 1.9 m as too deep, and shows no way through it" {
+  set_time_limit(5m)
+  tab = at_amtola(106)
+  tab.click(checkbox)
+  tab.click("Start for home")
+  tab.resize(1000, 600)
+  wait(500ms)
+  expect [13, 14, 15, 16].map(column => map_color(tab, column, 11))
+    == ["#2a6fb5", "#9c1f33", "#9c1f33", "#2a6fb5"]
+  tab.press("c")
+  expect tab.texts(css(".channels li")) == ["Channel 1: no known way."]
 }

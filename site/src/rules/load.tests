@@ -1,9 +1,13 @@
 import fnv
 import random
-import ./journey { Event, Journey, Orders }
+import ./grid { Square }
+import ./journey { Event, Journey, Orders, along_row, having_felt }
+import ./pilot { pilot_across }
 import ./riverbed { Bed, River }
 import ./stars { Star }
+import ./survey { Survey }
 import ./village { RiverNumber, Village }
+import ./ways { best_ways }
 
 // A second's orders from a careless player, who weaves toward the far bank and sweeps now and then.
 fn careless_orders(journey: Journey, edit rng: random.Rng) -> Orders {
@@ -151,4 +155,20 @@ test "lashing changes nothing about where she walks, slides or refuses, or what 
 
     expect high.wader == usual.wader and high.stage == usual.stage
   }
+}
+
+test "she's no braver for the lashing, and no known way crosses 1.9 m" {
+  square = Square { column: 15, row: 9 }
+  var journey = having_felt(River(:amtola, 12), [square] + along_row(16, 10, 25))
+  expect journey.wader.charted_depth(square) == 16
+  pilot_across(edit journey)
+  expect wet_numbers(journey.at_village) == []
+  journey.start_home(lashing: :high)
+  expect journey.wader.charted_depth(square) == 19
+
+  var wader = copy journey.wader
+  expect wader.step(square.center()) == :refused(square)
+  known = Survey.of(journey)
+  expect known.wadable_depth(square) is none
+  expect best_ways(known).map(way => way?.squares.has(square)) == [false]
 }
