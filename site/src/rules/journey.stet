@@ -118,7 +118,7 @@ pub fn Journey.start_home(edit self, lashing: Lashing = :usual) {
       and @wader.rise > old @wader.rise
       and @wader.deepest == @wader.depth()
       and @lashing == lashing
-      and @seconds == if lashing == :high { old @seconds + 30.0 } else { old @seconds }
+      and identical(@seconds, old @seconds + if lashing == :high { 30.0 } else { 0.0 })
   } else {
     identical(self, old self)
   }

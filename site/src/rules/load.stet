@@ -50,7 +50,12 @@ pub fn wet_numbers(boxes: [BallotBox]) -> List<Int> {
   boxes.filter(box => box.condition == :wet).map(box => Int(box.number))
 }
 
-pub fn wet_count(deepest: Depth) -> Int { wet_numbers(inspect(deepest)).size }
+pub fn wet_count(deepest: Depth) -> Int {
+  claim 0 <= result <= box_count
+  claim every number: BoxNumber { (number <= result) == (deepest > height_of(number, :usual)) }
+
+  wet_numbers(inspect(deepest)).size
+}
 
 expect wet_numbers(inspect(18)) == []
 expect wet_numbers(inspect(19)) == [1] and wet_numbers(inspect(20)) == [1]
