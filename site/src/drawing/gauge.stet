@@ -80,7 +80,10 @@ fn draw_trunk(pen: Pen, lowered: F64, reach: F64) {
 
 fn draw_rack(pen: Pen, boxes: [BallotBox], lashing: Lashing) {
   lift = F64(lashing.lift) / 10.0
-  for x in [-1.02, 0.12] { brush.line(pen, [at(x, 1.8 + lift), at(x, 3.2 + lift)], 0.05, "#5b3d1e") }
+  for x in [-1.02, 0.12] {
+    brush.line(pen, [at(x, 1.8 + lift), at(x, 3.2 + lift)], 0.05, "#5b3d1e")
+  }
+
   for box in boxes {
     bottom = F64(load.height_of(box.number, lashing)) / 10.0
     center = at(if box.number % 2 == 1 { -0.73 } else { -0.17 }, bottom + 0.2)

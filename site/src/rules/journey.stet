@@ -157,6 +157,7 @@ pub fn Journey.tick(edit self, seconds: F64, orders: Orders) -> List<Event> {
 
   // The trunk that's drawn is the one that sounded, though she curls it up on arrival.
   claim if @is_under_way() { identical(@trunk, trunk) }
+  claim if old @is_under_way() and not @is_under_way() { identical(@trunk, Trunk()) }
 
   // She never skips a square, and so never gets past deep water without being in it.
   claim is_washed_out or @wader.square.touches(old @wader.square)
