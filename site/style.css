@@ -15,6 +15,7 @@
 body { margin: 0 }
 
 .game { position: fixed; inset: 0; overflow: hidden; background: #94703e; color: var(--ink) }
+.game:focus { outline: none }
 .scene { position: absolute; inset: 0; width: 100%; height: 100%; touch-action: none }
 
 /* The instruments lie over the river, and let the pointer through to it. */

@@ -12,6 +12,7 @@ SLACK_MEGABYTES = 90
 
 
 def megabytes(tab):
+    """This leaves out files, whose share depends on what other browsers are running."""
     tab.call("HeapProfiler.collectGarbage")
     family, total = [tab.process.pid], 0
     for pid in family:
@@ -19,7 +20,7 @@ def megabytes(tab):
             for path in glob.glob(f"/proc/{pid}/task/*/children"):
                 family += map(int, open(path).read().split())
             total += sum(int(line.split()[1]) for line in open(f"/proc/{pid}/smaps_rollup")
-                         if line.startswith("Pss:"))
+                         if line.startswith(("Pss_Anon:", "Pss_Shmem:")))
         except (FileNotFoundError, ProcessLookupError):
             pass  # That thread or process has just ended.
     return total // 1024

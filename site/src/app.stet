@@ -63,9 +63,12 @@ fn intercept_key(event: KeyboardEvent) {
   }
 }
 
+// Stet keeps a closed dialog, and each one after it, until the focus goes back to where it was. So
+// the game itself can have the focus, and takes it when no control does.
 view Page() {
   <main
     class="game light"
+    tabindex="-1"
     on.mount={window.on_keydown(key => intercept_key(key), capture: true)}
     on.keydown={press_key(event)}
     on.keyup={controls.release_key(event)}

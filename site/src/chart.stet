@@ -75,7 +75,12 @@ pub view Chart() {
     </header>
     <div class="frame" on.mount={ResizeObserver(_ => fit(element)).observe(element)}>
       <Zoomable label="The river" fills zoom={edit @view_from} most={@most_zoom}>
-        <canvas id="chart" role="img" aria-label="The depths that she has felt"></canvas>
+        <canvas
+          id="chart"
+          role="img"
+          aria-label="The depths that she has felt"
+          on.mount={await release_when_closed(element)}
+        ></canvas>
       </Zoomable>
     </div>
     <div class="notes">
@@ -85,6 +90,11 @@ pub view Chart() {
       if @rise == 0 { <p>"Depths are at low water."</p> }
     </div>
   </AlertDialog>
+}
+
+fn release_when_closed(canvas: HTMLCanvasElement) {
+  on_exit(() => brush.release(canvas))
+  await until false
 }
 
 fn on_her() -> Zoom {

@@ -1,4 +1,5 @@
 // The journey that's being played, and the loop that moves it on.
+import browser
 import router
 import ./controls
 import ./drawing/effects { Effects }
@@ -146,6 +147,12 @@ fn tick_journey(frame: Frame, orders: Orders) -> List<Event> {
 task pause_when_left {
   loop {
     await Window.wait_for(["blur"])
+
+    // Tabbing out of the page leaves the focus nowhere, and a dialog needs somewhere to return it.
+    if @screen != :menu and document.active_element?.tag_name == "BODY" {
+      document.element("main.game").focus()
+    }
+
     pause()
   }
 }

@@ -1,5 +1,6 @@
 // The two panels that a player reads while she wades: her load, and the map.
 import browser
+import ./drawing/brush
 import ./drawing/gauge
 import ./drawing/map
 import ./drawing/soundings { Band, flood_mark_color, way_color }
@@ -74,6 +75,7 @@ pub view Legend(rise: Rise) {
 
 fn animate_map(canvas: HTMLCanvasElement) {
   pen = canvas.get_context("2d") else return
+  on_exit(() => brush.release(canvas))
   loop {
     // It's drawn at twice the size that it's shown, which is sharp on any screen.
     map.draw(pen, game.journey, game.known_ways, 2.0 * F64(max(canvas.client_width, 120)))

@@ -5,6 +5,7 @@ import ./helpers { on_the_bank, walk_blindly_across }
 
 with test_tabs
 
+// Tabbing out of the page pauses the game, and leaves the focus nowhere.
 type Step = press(Text) | click(Text) | click_river | tab_out | cross
 
 fn take_steps(tab: BrowserTab, steps: [Step], times: Int = 1) {
@@ -50,7 +51,6 @@ fn growth(approach: [Step], round: [Step]) -> Int {
 
 test "no way round the pause, the chart and the menu keeps memory, wherever the focus was" {
   set_time_limit(5m)
-  focusing = each<List<Step>>([], [:click_river], [:tab_out])
   (approach, round) = each<(List<Step>, List<Step>)>(
     ([], [:press("escape"), :press("escape")]),
     ([], [:press("c"), :click("Close"), :click("Carry on")]),
@@ -58,16 +58,18 @@ test "no way round the pause, the chart and the menu keeps memory, wherever the 
     ([], [:press("escape"), :click("Restart this crossing")]),
     ([], [:press("escape"), :click("Choose a river"), :click("Set off")]),
     ([:press("escape")], [:press("c"), :press("escape")]),
-    ([:press("c")], [:click("Close"), :click("Open the chart")]),
+    ([:click_river, :press("c")], [:click("Close"), :click("Open the chart")]),
+    ([:tab_out], [:press("c"), :press("escape")]),
+    ([:tab_out], [:click("Carry on"), :tab_out]),
   )
-  expect growth(focusing + approach, round) < 30_000
+  expect growth(approach, round) < 30_000
 }
 
 test "no way round the reports keeps memory" {
   set_time_limit(5m)
   (approach, round) = each<(List<Step>, List<Step>)>(
     ([:cross], [:click("Open the chart"), :click("Close")]),
-    ([:tab_out, :cross], [:click("Open the chart"), :press("escape")]),
+    ([:tab_out, :click("Carry on"), :cross], [:click("Open the chart"), :press("escape")]),
     ([], [:cross, :click("Restart this crossing")]),
     ([:cross, :click("Start for home")], [:cross, :click("Restart this crossing")]),
   )

@@ -111,3 +111,6 @@ pub fn fit(pen: Pen, size: Vector, density: F64) {
   if pen.canvas.height != height { pen.canvas.height = height }
   pen.set_transform(density, 0, 0, density, 0, 0)
 }
+
+// Frees a canvas's pixels. Otherwise they last for as long as anything remembers its element.
+pub fn release(canvas: HTMLCanvasElement) { canvas.width = 0 }
