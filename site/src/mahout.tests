@@ -28,6 +28,52 @@ test "she refuses the hole that she has sounded, and he says how deep it is" {
   expect position(tab)[0] == 25 and readings(tab)[3] == "6 of 6"
 }
 
+const refusing = "It's 2.1 m there, and she won't step in. Find another way."
+
+// A remark, and the seconds after which it was first heard.
+data Heard { text: Text, seconds: F64 }
+
+// What he says over the next few seconds. Silence counts as a remark.
+fn listen(tab: BrowserTab, seconds: Int) -> List<Heard> {
+  var heard = List<Heard>()
+  for tenth in 0..=10 * seconds {
+    if tenth > 0 { wait(100ms) }
+    text = advice(tab)
+    if heard.last()?.text != text { heard.push(Heard { text, seconds: F64(tenth) / 10.0 }) }
+  }
+
+  heard
+}
+
+// When he began to say this, which he has to have done just once.
+fn start_of(heard: [Heard], text: Str) -> F64 {
+  [only] = heard.filter(it => it.text == text) else panic("he didn't say it once: {text}")
+  only.seconds
+}
+
+test "once Up is let go, the refusal runs out, and he warns of the slide before the ducking" {
+  set_time_limit(2m)
+  tab = on_the_bank()
+  tab.press("space")
+  tab.key_down("up")
+  expect becomes_true(20s, () => advice(tab) == refusing)
+  tab.key_up("up")
+  heard = listen(tab, 11)
+  expect heard.filter(it => it.text.starts_with("It's")).map(it => it.text) == [refusing]
+  expect heard[1].seconds.is_near(2.0, 0.15)
+  expect start_of(heard, "She's sliding! Angle her upstream, toward the bridge.").is_near(7.3, 0.5)
+  expect start_of(heard, "Water over the load! Boxes 1, 2 and 3 are wet.").is_near(10.3, 0.5)
+}
+
+test "while Up is held, the refusal stays up" {
+  set_time_limit(2m)
+  tab = on_the_bank()
+  tab.press("space")
+  tab.key_down("up")
+  expect becomes_true(20s, () => advice(tab) == refusing)
+  expect listen(tab, 5).map(it => it.text) == [refusing]
+}
+
 test "when she balks at a hole downstream, he says to angle her away from it" {
   set_time_limit(2m)
   tab = on_the_bank()
