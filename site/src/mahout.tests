@@ -65,6 +65,33 @@ test "once Up is let go, the refusal runs out, and he warns of the slide before 
   expect start_of(heard, "Water over the load! Boxes 1, 2 and 3 are wet.").is_near(10.3, 0.5)
 }
 
+type Control = key | mouse | finger
+
+test "however she was driven at a hole, the refusal ends two seconds after the player lets go" {
+  set_time_limit(3m)
+  control = each(Control.all)
+  tab = on_the_bank()
+  tab.press("space")
+  tab.point_at(css(".scene"), 800.0, 300.0)
+  match control {
+    :key => tab.key_down("w")
+    :mouse => tab.pointer_down()
+    :finger => tab.finger_down(css(".scene"), 800.0, 300.0)
+  }
+
+  expect becomes_true(20s, () => advice(tab).starts_with("It's"))
+  wait(1s)
+  match control {
+    :key => tab.key_up("w")
+    :mouse => tab.pointer_up()
+    :finger => tab.finger_up()
+  }
+
+  heard = listen(tab, 4)
+  expect heard.size > 1 and heard[1].seconds.is_near(2.0, 0.25)
+  expect not heard[1..].any(it => it.text.starts_with("It's"))
+}
+
 test "while Up is held, the refusal stays up" {
   set_time_limit(2m)
   tab = on_the_bank()

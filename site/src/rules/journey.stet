@@ -141,6 +141,12 @@ pub fn Journey.tick(edit self, seconds: F64, orders: Orders) -> List<Event> {
   claim result.has(:soaked)
     == any number: BoxNumber { @has_wet(number) and not (old self).has_wet(number) }
 
+  // Her grumbles and the mahout's refusals all come from this news, and there's none of it unless
+  // she's being told to walk.
+  claim if orders.pace == 0.0 {
+    every square: Square { not result.has(:refused(square)) }
+  }
+
   // A tick is a stride of her own to some point, then a slide from there, then a touch of her
   // trunk. Nothing else moves her, wets a box or goes on the map.
   spec is_washed_out = result.has(:washed_out)

@@ -1,3 +1,5 @@
+import fnv
+import random
 import ./depth { Level }
 import ./riverbed { Bed }
 import ./village { RiverNumber, Village }
@@ -148,4 +150,27 @@ test "whatever the orders, all that goes on the map was under her feet or her tr
       }
     }
   }
+}
+
+// These hashes were taken while she still announced refusals after the keys were let go.
+test "a player who stops, starts and backs up gets the same path, map, boxes and time as ever" {
+  set_time_limit(2m)
+  hashes = Village.all.map(village => {
+    var hash = fnv.hash_64([])
+    for number in 1..=20 {
+      var journey = Journey(River(village, number)), rng = random.new(number)
+      for _ in 0..120 {
+        turn = 0.6 * (rng.float() - 0.5) - 0.4 * journey.heading
+        pace = [1.0, 1.0, 1.0, 0.0, 0.0, -1.0][rng.below(6)]
+        _ = run(edit journey, 1, Orders { turn, pace, is_sweeping: rng.below(3) > 0 })
+        (place, felt) = (journey.wader.position, journey.wader.soundings.size)
+        state = "{place.x.to_fixed(4)} {place.y.to_fixed(4)} {felt} {journey.seconds.to_fixed(2)}"
+        hash = fnv.hash_64(state + conditions(journey.boxes()), earlier: hash)
+      }
+    }
+
+    hash.hex(16)
+  })
+
+  expect hashes == ["3bb6662bbf87f198", "c208ab93276454dc", "7335cc3968c6d715", "7f09a12faa6e34da"]
 }
