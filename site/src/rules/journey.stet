@@ -249,6 +249,7 @@ fn Journey.walk(edit self, seconds: F64, orders: Orders, edit events: List<Event
 
   claim identical(self, Journey { ..old self, wader: @wader, heading: @heading, speed: @speed })
   claim events.has(:washed_out) == (old events).has(:washed_out)
+  claim if orders.pace == 0.0 { identical(events, old events) }
 
   // However she's driven, her own feet never take her into water that the map shows as too deep.
   claim @wader.square == old @wader.square or not (old @wader).knows_too_deep(@wader.square)
@@ -257,10 +258,14 @@ fn Journey.walk(edit self, seconds: F64, orders: Orders, edit events: List<Event
   wanted = footing.walking_speed(@wader.depth()) * share_of_full_pace(orders)
   @speed += (wanted - @speed) * min(seconds / seconds_to_get_going, 1.0)
   goal = @end_of_stride(seconds)
+
+  // Her speed only dies away, so she's still pressing on a hole long after the player has let go.
+  // That's no refusal, since nobody is asking.
+  is_asked = orders.pace != 0.0
   across = Vector { x: goal.x, y: @wader.position.y }
-  if @wader.step(across) is :refused(square) { events.push(:refused(square)) }
+  if @wader.step(across) is :refused(square) and is_asked { events.push(:refused(square)) }
   along = Vector { x: @wader.position.x, y: goal.y }
-  if @wader.step(along) is :refused(square) { events.push(:refused(square)) }
+  if @wader.step(along) is :refused(square) and is_asked { events.push(:refused(square)) }
 }
 
 fn share_of_full_pace(orders: Orders) -> F64 {
