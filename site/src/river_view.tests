@@ -1,15 +1,17 @@
 // These read the main picture back, pixel by pixel. `shadow` is moved on in step with the page, and
 // says where things should be.
-import test_tabs { BrowserTab, TestColor, css, wait }
+import test_tabs { BoundingBox, BrowserTab, TestColor, css, wait }
+import ./drawing/elephant
 import ./drawing/soundings { band_of }
 import ./helpers {
-  flood_mark, hex_of, marked_corner, on_the_bank, pilot_across, walk_blindly_across,
+  flood_mark, hex_of, hold, marked_corner, on_the_bank, pilot_across, position, walk_blindly_across,
 }
 import ./rules/depth { Depth }
 import ./rules/grid { every_square }
 import ./rules/journey { Orders }
 import ./rules/pilot { advance_a_tenth }
 import ./rules/riverbed { River }
+import ./rules/vector { turn_between }
 
 with test_tabs
 
@@ -148,4 +150,77 @@ test "a way is on the water only on the way home, where it hides no depth" {
   number = colors_from(tab, view_from, 36.35)
   expect not number.any(is_way_green)
   expect number.any(color => color.g < 90) and number.any(color => color.g > 170)
+}
+
+// The pixels of a phone's screen, `step` apart and within `reach` of a point, that have her hide.
+fn hide_around(
+  tab: BrowserTab,
+  screen: Vector,
+  middle: Vector,
+  reach: Int,
+  step: Int,
+) -> List<Vector> {
+  var found = List<Vector>()
+  for down in -reach..=reach by step {
+    for across in -reach..=reach by step {
+      pixel = middle + at(F64(across), F64(down))
+      if not (0.0 <= pixel.x < screen.x and 0.0 <= pixel.y < screen.y) { continue }
+      color = hex_of(tab.color_at(css(".scene"), pixel.x, pixel.y))
+      if color == elephant.hide or color == elephant.hide_dark { found.push(pixel) }
+    }
+  }
+
+  found
+}
+
+fn middle_of(pixels: [Vector]) -> Vector {
+  at(pixels.sum(it => it.x), pixels.sum(it => it.y)) / F64(pixels.size)
+}
+
+fn find_her(tab: BrowserTab, screen: Vector) -> List<Vector> {
+  glimpses = hide_around(tab, screen, screen / 2.0, 320, 14)
+  expect not glimpses.is_empty()
+  hide_around(tab, screen, middle_of(glimpses), 88, 4)
+}
+
+fn covers(tab: BrowserTab) -> List<BoundingBox> {
+  tab.bounding_boxes(css(".hud .panel, .hud button, .advice p"))
+}
+
+fn is_on_screen(box: BoundingBox, screen: Vector) -> Bool {
+  box.x >= 0.0 and box.x + box.width <= screen.x and box.y >= 0.0 and box.y + box.height <= screen.y
+}
+
+// Whether all within `margin` pixels of a point is on the screen, with nothing over it.
+fn is_in_sight(pixel: Vector, margin: F64, screen: Vector, panels: [BoundingBox]) -> Bool {
+  (x, y, side) = (pixel.x - margin, pixel.y - margin, 2.0 * margin)
+  box = BoundingBox { x, y, width: side, height: side }
+  is_on_screen(box, screen) and not panels.any(panel => panel.overlaps(box))
+}
+
+test "on a phone, she's in view by the rapids and by the bridge, and a finger leads her there" {
+  set_time_limit(5m)
+  screen = each(at(640.0, 360.0), at(360.0, 640.0))
+  (moves, below_bridge) = each<(List<(Text, Duration)>, Int)>(
+    ([("right", 900ms), ("up", 5s), ("left", 1400ms)], 29),
+    ([("up", 2900ms), ("left", 900ms), ("up", 7s), ("right", 1700ms)], 1),
+  )
+  tab = on_the_bank("/?village=meghpara&river=12")
+  tab.resize(Int(screen.x), Int(screen.y))
+  tab.set_reduced_motion(true)
+  for (key, time) in moves { hold(tab, key, time) }
+  expect position(tab)[1] == below_bridge
+  panels = covers(tab)
+  expect panels.all(panel => is_on_screen(panel, screen))
+  expect find_her(tab, screen).filter(it => not is_in_sight(it, 3.0, screen, panels)) == []
+
+  // She ends up with her trunk pointing at the finger.
+  finger = at(12.0, 0.45 * screen.y)
+  tab.finger_down(css(".scene"), finger.x, finger.y)
+  wait(3s)
+  her = find_her(tab, screen)
+  to_finger = finger - middle_of(her)
+  tip = her.min_by(it => (it - finger).length()) else panic("she has been found")
+  expect turn_between((tip - middle_of(her)).angle(), to_finger.angle()).abs() < 0.15
+  expect (tip - middle_of(her)).length() > 36.0
 }
