@@ -1,5 +1,6 @@
 // These read the main picture back, pixel by pixel. `shadow` is moved on in step with the page, and
 // says where things should be.
+import math { pi }
 import test_tabs { BoundingBox, BrowserTab, TestColor, css, wait }
 import ./drawing/elephant
 import ./drawing/soundings { band_of }
@@ -8,7 +9,7 @@ import ./helpers {
 }
 import ./rules/depth { Depth }
 import ./rules/grid { every_square }
-import ./rules/journey { Orders }
+import ./rules/journey { Orders, standing_at }
 import ./rules/pilot { advance_a_tenth }
 import ./rules/riverbed { River }
 import ./rules/vector { turn_between }
@@ -223,4 +224,84 @@ test "on a phone, she's in view by the rapids and by the bridge, and a finger le
   tip = her.min_by(it => (it - finger).length()) else panic("she has been found")
   expect turn_between((tip - middle_of(her)).angle(), to_finger.angle()).abs() < 0.15
   expect (tip - middle_of(her)).length() > 36.0
+}
+
+// The box on the screen round her square, her trunk, her ears, her hind feet and her tail.
+fn box_round_her(journey: Journey, view_from: Camera) -> BoundingBox {
+  (ahead, right) = (Vector.toward(journey.heading), Vector.toward(journey.heading + pi / 2.0))
+  var points = [-0.75, 0.75].map(side => journey.wader.square.center() + at(side, side))
+  for (x, y) in [(2.1, 0.3), (0.0, 1.4), (-2.45, 1.0), (-3.17, 0.4)] {
+    for side in [-y, y] {
+      points.push(journey.wader.position + ahead * x + right * side)
+    }
+  }
+
+  pixels = points.map(point => (point - view_from.top_left()) * view_from.scale)
+  (across, down) = (pixels.map(it => it.x).sorted(), pixels.map(it => it.y).sorted())
+  (x, y, last) = (across[0], down[0], pixels.size - 1)
+  BoundingBox { x, y, width: across[last] - x, height: down[last] - y }
+}
+
+// She faces every way, at the top and the bottom of squares from the bridge down to the rapids.
+fn every_pose() -> List<Journey> {
+  journey = Journey(River(:amtola, 12))
+  [0.7, 1.49, 9.0, 16.49, 24.0, 31.5, 32.99].flat_map(y => {
+    List.filled_by(16, i => standing_at(journey, at(9.01, y), F64(i) * pi / 8.0))
+  })
+}
+
+// Windows from 360 by 640 up, held either way, on both sides of each change in the layout.
+fn every_window() -> List<Vector> {
+  [360, 412, 639, 640, 759, 760, 940, 941, 1280, 2600].flat_map(width => {
+    heights = [360, 420, 421, 520, 521, 640, 800, 1600].filter(height => max(width, height) >= 640)
+    heights.map(height => at(F64(width), F64(height)))
+  })
+}
+
+// The moments with the widest map, the longest remark and the tallest map.
+type Crowding = at_meghpara | after_ducking | going_home
+
+fn crowded_tab(crowding: Crowding) -> BrowserTab {
+  match crowding {
+    :at_meghpara => on_the_bank("/?village=meghpara")
+    :after_ducking => {
+      tab = on_the_bank("/?village=bogoli&river=9")
+      tab.key_down("up")
+      wait(15s)
+      tab
+    }
+    :going_home => {
+      tab = on_the_bank("/?village=amtola&river=106")
+      walk_blindly_across(tab)
+      tab.click("Start for home")
+      wait(1s)
+      tab
+    }
+  }
+}
+
+test "in any window, wherever she is and however she faces, nothing hides her or her square" {
+  set_time_limit(5m)
+  (tab, poses) = (crowded_tab(each(Crowding.all)), every_pose())
+  var wrong = List<Text>()
+  for screen in every_window() {
+    tab.resize(Int(screen.x), Int(screen.y))
+    panels = covers(tab)
+    expect panels.size == 7
+    is_tidy = List.filled_by(7, i => {
+      is_on_screen(panels[i], screen) and not panels[..i].any(other => other.overlaps(panels[i]))
+    })
+
+    is_she_in_sight = poses.all(pose => {
+      view_from = following(pose, screen)
+      her = box_round_her(pose, view_from)
+      view_from.scale >= 24.0
+        and is_on_screen(her, screen)
+        and not panels.any(it => it.overlaps(her))
+    })
+
+    if is_tidy.has(false) or not is_she_in_sight { wrong.push("{screen.x} by {screen.y}") }
+  }
+
+  expect (wrong.size, wrong) == (0, [])
 }

@@ -19,6 +19,12 @@ pub fn having_felt(take river: River, squares: [Square]) -> Journey {
   journey
 }
 
+pub fn standing_at(take journey: Journey, position: Vector, heading: F64) -> Journey {
+  journey.wader.carry(position)
+  journey.heading = heading
+  journey
+}
+
 pub fn along_row(row: Int, first: Int, last: Int) -> List<Square> {
   List.filled_by(last - first + 1, i => Square { column: first + i, row })
 }
