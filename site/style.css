@@ -18,12 +18,13 @@ body { margin: 0 }
 .game:focus { outline: none }
 .scene { position: absolute; inset: 0; width: 100%; height: 100%; touch-action: none }
 
-/* The instruments lie over the river, and let the pointer through to it. */
+/* The instruments lie over the river, and let the pointer through to it. The camera keeps her below
+   the header and above the rest. */
 .hud {
   position: absolute;
   inset: 0;
   display: grid;
-  grid-template: "bar bar bar" auto "advice advice advice" 1fr "load trunk chart" auto / 1fr auto 1fr;
+  grid-template: "bar bar bar" 1fr "load trunk chart" auto / 1fr auto 1fr;
   gap: 12px;
   padding: 14px;
   pointer-events: none;
@@ -79,7 +80,15 @@ body { margin: 0 }
 .legend .flood-mark { background: linear-gradient(225deg, currentColor 45%, var(--faded) 0) }
 .legend .way { width: 14px; height: 4px; background: currentColor; box-shadow: 0 0 0 1.5px #fff }
 
-.hud > header { grid-area: bar; display: flex; align-items: start; gap: 8px }
+.hud > header {
+  grid-area: bar;
+  align-self: start;
+  display: grid;
+  grid-template-columns: 1fr auto auto;
+  align-items: start;
+  row-gap: inherit;
+  column-gap: 8px;
+}
 .hud > header button {
   width: 44px;
   height: 44px;
@@ -101,7 +110,8 @@ body { margin: 0 }
 }
 .errand .alarm { color: var(--alarm) }
 
-.advice { grid-area: advice; place-self: start center }
+/* It keeps its room while he's silent, so that the camera doesn't move when he speaks. */
+.advice { grid-area: 2 / 1 / 3 / -1; justify-self: center; min-height: 41px }
 .advice p {
   margin: 0;
   padding: 9px 18px;
@@ -356,6 +366,7 @@ dialog.full-chart {
   .hud .panel { padding: 6px }
   .hud .errand { padding: 5px 12px }
   .errand h1 { font-size: 17px }
+  .advice { min-height: 52px }
   .advice p { padding: 6px 14px; font-size: 14px }
   .load { gap: 8px }
   .load canvas { width: 150px }
@@ -368,9 +379,7 @@ dialog.full-chart {
 }
 
 @media (max-width: 759px) {
-  .hud {
-    grid-template: "bar bar" auto "advice advice" 1fr "chart trunk" auto "load load" auto / 1fr auto;
-  }
+  .hud { grid-template: "bar bar" 1fr "chart trunk" auto "load load" auto / 1fr auto }
   .chart { justify-self: start }
   .chart .river-map { width: clamp(120px, var(--meters-across) * 2.6px, 100vw - 208px) }
   .load { justify-self: stretch; max-width: 420px }
@@ -408,12 +417,21 @@ dialog.full-chart {
   .goals svg { width: 26px; height: 26px }
 }
 
-/* A short screen has no height to spare for a second row of instruments. */
+/* A short screen has no height to spare for a second row, of instruments or in the header. */
+@media (max-width: 759px) and (max-height: 420px),
+  (min-width: 640px) and (max-width: 759px) and (max-height: 520px) {
+  .hud { grid-template: "bar bar bar" 1fr "load chart trunk" auto / auto 1fr auto }
+  .load { flex-direction: column }
+  .load canvas { width: 130px }
+}
+
 @media (max-width: 759px) and (max-height: 420px) {
-  .hud {
-    grid-template: "bar bar bar" auto "advice advice advice" 1fr "load chart trunk" auto / auto 1fr auto;
-  }
   .load canvas { display: none }
+}
+
+@media (min-width: 560px) and (max-height: 520px) {
+  .hud > header { grid-template-columns: max-content 1fr auto auto }
+  .advice { grid-area: auto }
 }
 
 @media (hover: none) {

@@ -16,6 +16,7 @@ pub view Hud() {
           {words.daylight(game.journey.daylight_left())}
         </p>
       </hgroup>
+      <Advice/>
       <button
         class="icon"
         aria-label="Mute"
@@ -36,7 +37,6 @@ pub view Hud() {
         <Icon name={icons.pause}/>
       </button>
     </header>
-    <Advice/>
     <LoadPanel/>
     <TrunkButton/>
     <MapPanel/>

@@ -4,6 +4,7 @@ import browser
 import ./controls
 import ./drawing/brush { at }
 import ./drawing/camera { Camera }
+import ./drawing/clearing { Clearing, Panel }
 import ./drawing/scene
 import ./game
 import ./rules/grid { reach_meters }
@@ -34,11 +35,23 @@ fn animate(canvas: HTMLCanvasElement) {
   loop {
     now = await Window.next_frame()
     camera.glide_toward(framing(), (now - last_frame) / 1000.0)
+    if measure_clearing() is some(room) { room.keep_her_in(edit camera, game.journey) }
     last_frame = now
     controls.look_through(camera)
     brush.fit(pen, camera.screen, min(window.device_pixel_ratio, 2.0))
     scene.draw(pen, game.journey, game.known_ways, game.effects, camera, scenery_time(now))
   }
+}
+
+// The menu has no instruments, and so no clearing.
+fn measure_clearing() -> Clearing? {
+  header = try document.query_selector(".hud > header")
+  panels = document.query_selector_all(".hud > :not(header)").map(element => {
+    box = element.get_bounding_client_rect()
+    Panel { left: box.left, right: box.right, top: box.top }
+  })
+
+  Clearing { top: header.get_bounding_client_rect().bottom, panels }
 }
 
 fn framing() -> Camera {

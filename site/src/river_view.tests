@@ -153,6 +153,8 @@ test "a way is on the water only on the way home, where it hides no depth" {
   expect number.any(color => color.g < 90) and number.any(color => color.g > 170)
 }
 
+const tail_tuft = "#37353c"
+
 // The pixels of a phone's screen, `step` apart and within `reach` of a point, that have her hide.
 fn hide_around(
   tab: BrowserTab,
@@ -167,7 +169,9 @@ fn hide_around(
       pixel = middle + at(F64(across), F64(down))
       if not (0.0 <= pixel.x < screen.x and 0.0 <= pixel.y < screen.y) { continue }
       color = hex_of(tab.color_at(css(".scene"), pixel.x, pixel.y))
-      if color == elephant.hide or color == elephant.hide_dark { found.push(pixel) }
+      if color == elephant.hide or color == elephant.hide_dark or color == tail_tuft {
+        found.push(pixel)
+      }
     }
   }
 
@@ -181,7 +185,7 @@ fn middle_of(pixels: [Vector]) -> Vector {
 fn find_her(tab: BrowserTab, screen: Vector) -> List<Vector> {
   glimpses = hide_around(tab, screen, screen / 2.0, 320, 14)
   expect not glimpses.is_empty()
-  hide_around(tab, screen, middle_of(glimpses), 88, 4)
+  hide_around(tab, screen, middle_of(glimpses), 99, 3)
 }
 
 fn covers(tab: BrowserTab) -> List<BoundingBox> {
@@ -215,15 +219,15 @@ test "on a phone, she's in view by the rapids and by the bridge, and a finger le
   expect panels.all(panel => is_on_screen(panel, screen))
   expect find_her(tab, screen).filter(it => not is_in_sight(it, 3.0, screen, panels)) == []
 
-  // She ends up with her trunk pointing at the finger.
+  // She ends up in line with the finger, from her tail to her trunk.
   finger = at(12.0, 0.45 * screen.y)
   tab.finger_down(css(".scene"), finger.x, finger.y)
   wait(3s)
   her = find_her(tab, screen)
-  to_finger = finger - middle_of(her)
-  tip = her.min_by(it => (it - finger).length()) else panic("she has been found")
-  expect turn_between((tip - middle_of(her)).angle(), to_finger.angle()).abs() < 0.15
-  expect (tip - middle_of(her)).length() > 36.0
+  by_distance = her.sorted_by(it => (it - finger).length().to_int_clamped())
+  (trunk, tail) = (by_distance[0], by_distance[her.size - 1])
+  expect (trunk - tail).length() > 120.0
+  expect turn_between((trunk - tail).angle(), (finger - tail).angle()).abs() < 0.08
 }
 
 // The box on the screen round her square, her trunk, her ears, her hind feet and her tail.
@@ -258,6 +262,14 @@ fn every_window() -> List<Vector> {
   })
 }
 
+fn clearing_of(tab: BrowserTab) -> Clearing {
+  header = tab.bounding_box(css(".hud > header"))
+  panels = tab.bounding_boxes(css(".hud > :not(header)"))
+    .map(box => { Panel { left: box.x, right: box.x + box.width, top: box.y } })
+
+  Clearing { top: header.y + header.height, panels }
+}
+
 // The moments with the widest map, the longest remark and the tallest map.
 type Crowding = at_meghpara | after_ducking | going_home
 
@@ -286,18 +298,22 @@ test "in any window, wherever she is and however she faces, nothing hides her or
   var wrong = List<Text>()
   for screen in every_window() {
     tab.resize(Int(screen.x), Int(screen.y))
-    panels = covers(tab)
+    (panels, room) = (covers(tab), clearing_of(tab))
     expect panels.size == 7
     is_tidy = List.filled_by(7, i => {
       is_on_screen(panels[i], screen) and not panels[..i].any(other => other.overlaps(panels[i]))
     })
 
+    // The camera may be at rest, or lagging, or far behind after the rapids or a restart.
     is_she_in_sight = poses.all(pose => {
-      view_from = following(pose, screen)
-      her = box_round_her(pose, view_from)
-      view_from.scale >= 24.0
-        and is_on_screen(her, screen)
-        and not panels.any(it => it.overlaps(her))
+      [at(0.0, 0.0), at(-2.0, -2.0), at(2.0, 2.0), at(90.0, 16.0), at(-36.0, -16.0)].all(lag => {
+        var view_from = following(pose, screen)
+        view_from.center = view_from.center + lag
+        room.keep_her_in(edit view_from, pose)
+        her = box_round_her(pose, view_from)
+        is_clear = is_on_screen(her, screen) and not panels.any(it => it.overlaps(her))
+        is_clear and view_from.scale >= 24.0
+      })
     })
 
     if is_tidy.has(false) or not is_she_in_sight { wrong.push("{screen.x} by {screen.y}") }

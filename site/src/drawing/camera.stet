@@ -5,6 +5,7 @@ import ../rules/vector { Vector }
 pub data Camera { center: Vector, scale: F64, screen: Vector }
 
 pub fn Camera.to_world(self, pixel: Vector) -> Vector { @center + (pixel - @screen / 2.0) / @scale }
+pub fn Camera.to_pixel(self, point: Vector) -> Vector { (point - @center) * @scale + @screen / 2.0 }
 pub fn Camera.top_left(self) -> Vector { @to_world(Vector {}) }
 pub fn Camera.bottom_right(self) -> Vector { @to_world(@screen) }
 

@@ -15,6 +15,19 @@ pub const gold = "#f2b937"
 
 const sides = [-1.0, 1.0]
 
+// From her tail to her curled trunk, she's within `girth` of a line `spine` long. So is the square
+// that she stands in.
+const spine = 2.3
+const girth = 1.65
+pub const length = spine + 2.0 * girth
+
+// The middle of a box that holds her and her square, and how far it reaches each way.
+pub fn bounds(journey: Journey) -> (Vector, Vector) {
+  ahead = Vector.toward(journey.heading)
+  reach = at(ahead.x.abs(), ahead.y.abs()) * (spine / 2.0) + at(girth, girth)
+  (journey.wader.position - ahead * 0.55, reach)
+}
+
 pub fn draw(pen: Pen, journey: Journey, effects: Effects, time: F64) {
   (position, heading, depth) = (journey.wader.position, journey.heading, effects.waterline)
   middle = position - Vector.toward(heading) * 0.6
