@@ -35,8 +35,9 @@ def skip(reason):
 class Tab:
     """A browser with one tab, to use in a `with`."""
 
-    def __init__(self, query, width, height, is_phone=False):
-        self.query, self.size, self.is_phone = query, (width, height), is_phone
+    def __init__(self, query, width, height, has_touch=False, is_phone=False):
+        self.query, self.size = query, (width, height)
+        self.has_touch, self.is_phone = has_touch, is_phone
         self.session, self.last_id = None, 0
 
     def __enter__(self):
@@ -62,6 +63,7 @@ class Tab:
         self.session = self.call("Target.attachToTarget", targetId=target, flatten=True)["sessionId"]
         self.call("Emulation.setDeviceMetricsOverride", width=self.size[0], height=self.size[1],
                   deviceScaleFactor=1, mobile=self.is_phone)
+        self.call("Emulation.setTouchEmulationEnabled", enabled=self.has_touch)
         self.call("Emulation.setFocusEmulationEnabled", enabled=True)
         self.call("Page.navigate", url=f"http://127.0.0.1:{self.server.server_port}/{self.query}")
         self.wait_for(".menu")
