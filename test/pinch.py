@@ -8,6 +8,7 @@ from support.chromium import Tab, becomes_true
 
 RIVER = "?village=amtola&river=106"
 CONTROLS = ["[role=timer]", "[aria-label=Mute]", "[aria-label=Pause]"]
+CROSSING = "main:not(:has(dialog)) .hud"
 PRIMARY = ":is(dialog, .menu) .primary"
 
 
@@ -71,11 +72,43 @@ def expect_controls(tab, after):
 
 
 with Tab(RIVER, 360, 640, has_touch=True, is_phone=True) as tab:
+    spread(tab, ".menu hgroup")
     tap(tab, PRIMARY, ".hud")
+    expect_controls(tab, "a spread on the menu")
+
+    spread(tab, "dialog canvas")
+    tap(tab, PRIMARY, CROSSING)
+    expect_controls(tab, "a spread on the pause")
+
+    # The chart zooms by itself, and leaves the page alone. Its notes are part of the page.
+    tab.press("c")
+    tab.wait_for("#chart")
+    left, _, right, _ = place_of(tab, "#chart")
+    move_fingers(tab, ".frame", 50, 110)
+    assert place_of(tab, "#chart")[2] - place_of(tab, "#chart")[0] > 1.5 * (right - left)
+    assert zoom(tab) == 1
+    spread(tab, ".notes")
+    tap(tab, PRIMARY, "[aria-label=Paused]")
+    tap(tab, PRIMARY, CROSSING)
+    expect_controls(tab, "a spread on the chart's notes")
+
+    tap(tab, PRIMARY, CROSSING)
     tab.send_key("keyDown", "ArrowUp")
     tab.wait_for("[aria-label=Report]")
     tab.send_key("keyUp", "ArrowUp")
     tab.evaluate("document.querySelector('dialog canvas').scrollIntoView({block: 'center'})")
     spread(tab, "dialog canvas")
-    tap(tab, PRIMARY, "main:not(:has(dialog))")
+    tap(tab, PRIMARY, CROSSING)
     expect_controls(tab, "a spread on the report")
+
+# A laptop with a touch screen doesn't let a page set its zoom, so there it takes a pinch.
+with Tab(RIVER, 640, 640, has_touch=True) as tab:
+    spread(tab, ".menu hgroup")
+    tap(tab, PRIMARY, CROSSING)
+    move_fingers(tab, ".scene", 120, 30)
+    expect_controls(tab, "a pinch on the river")
+
+    # At its usual size, two fingers on the river are only for leading her.
+    tap(tab, PRIMARY, CROSSING)
+    move_fingers(tab, ".scene", 50, 110)
+    expect_controls(tab, "a spread on the river")
