@@ -17,6 +17,7 @@ body { margin: 0 }
 .game { position: fixed; inset: 0; overflow: hidden; background: #94703e; color: var(--ink) }
 .game:focus { outline: none }
 .scene { position: absolute; inset: 0; width: 100%; height: 100%; touch-action: none }
+.scene.magnified { touch-action: pinch-zoom }
 
 /* The instruments lie over the river, and let the pointer through to it. The camera keeps her below
    the header and above the rest. */

@@ -12,8 +12,26 @@ import ./rules/journey { Journey }
 import ./rules/vector { Vector }
 
 pub view RiverView() {
+  var is_magnified = false
+
+  task watch_zoom {
+    viewport = window.visual_viewport else return
+    loop {
+      // A pinch can stop a hair short of the usual size.
+      @is_magnified = viewport.scale > 1.01
+      _ = await viewport.next_resize()
+    }
+  }
+
+  // A pinch on another screen would leave the clock and the buttons off this one. A phone zooms
+  // back out for this tag. In a browser that ignores it, the river takes a pinch while it's
+  // magnified.
+  if game.screen == :playing {
+    <meta name="viewport" content="width=device-width, initial-scale=1, maximum-scale=1"/>
+  }
   <canvas
     class="scene"
+    class.magnified={@is_magnified}
     role="img"
     aria-label={describe(game.journey)}
     on.mount={await animate(element)}
