@@ -169,6 +169,42 @@ test "he says that there's no way back as she reaches the far bank, and again af
   }
 }
 
+fn listen_with_up_held(address: Str, seconds: Int) -> List<Heard> {
+  tab = on_the_bank(address)
+  tab.resize(480, 480)
+  tab.key_down("up")
+  listen(tab, seconds)
+}
+
+// When he stopped saying this.
+fn end_of(heard: [Heard], text: Str) -> F64 {
+  start = start_of(heard, text)
+  heard.first_where(it => it.seconds > start)?.seconds else panic("he's still saying: {text}")
+}
+
+test "he adds the warning to news of a ducking as she reaches the far bank, until she arrives" {
+  set_time_limit(2m)
+  heard = listen_with_up_held("/?village=amtola&river=921", 17)
+  both = "Water over the load! Box 1 is wet. {no_way_back}"
+  expect start_of(heard, "Water over the load! Box 1 is wet.").is_near(12.0, 0.5)
+  expect start_of(heard, both).is_near(14.1, 0.5) and end_of(heard, both).is_near(15.9, 0.5)
+}
+
+test "on a sandbar, the news and the warning stay up together, and he doesn't warn again" {
+  set_time_limit(2m)
+  heard = listen_with_up_held("/?village=bogoli&river=9", 22)
+  both = "Water over the load! Boxes 1, 2 and 3 are wet. {no_way_back}"
+  expect start_of(heard, both).is_near(14.3, 0.5) and end_of(heard, both) > 16.0
+  expect heard.count(it => it.text.contains(no_way_back)) == 1
+}
+
+test "with no ducking, the warning stands alone for two seconds" {
+  set_time_limit(2m)
+  heard = listen_with_up_held("/?village=amtola&river=106", 16)
+  expect start_of(heard, no_way_back).is_near(12.7, 0.5)
+  expect end_of(heard, no_way_back).is_near(14.7, 0.5)
+}
+
 // A journey with the mahout aboard, and her column each time that he began to warn of no way back.
 type Ride {
   journey: Journey,
