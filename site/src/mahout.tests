@@ -1,7 +1,9 @@
+import random
 import test_tabs { BrowserTab, becomes_true, css, wait }
 import ./helpers { hold, on_the_bank, position, readings }
 import ./rules/journey { Orders }
 import ./rules/riverbed { Bed, River }
+import ./rules/village { RiverNumber, Village }
 import ./rules/ways { best_ways }
 
 with test_tabs
@@ -283,4 +285,66 @@ test "news of a ducking just short of the bank is heard out, and then he warns" 
   expect ride.mahout.remark.text == "Water over the load! Box 1 is wet."
   ride.run(4, 0.0)
   expect ride.warnings.size == 1
+}
+
+// What he's saying at the end of a frame, and what happened in it.
+data Scene { text: Text, had_accident: Bool, is_warning_due: Bool }
+
+// A careless way out, at ten frames a second. A warning is due as she first sets foot on the bank
+// beyond a channel that has no known way.
+fn careless_scenes(village: Village, number: RiverNumber) -> List<Scene> {
+  var journey = Journey(River(village, number)), mahout = Mahout(), rng = random.new(number)
+  var scenes = List<Scene>(), banks_trodden = Set.of([0]), orders = Orders {}
+  while journey.is_under_way() and scenes.size < 900 {
+    if scenes.size % 10 == 0 {
+      turn = 0.6 * (rng.float() - 0.5) - 0.4 * (journey.heading + 0.2)
+      orders = Orders { turn, pace: 1.0, is_sweeping: rng.below(8) == 0 }
+    }
+
+    var had_accident = false
+    for _ in 0..5 {
+      for event in journey.tick(0.02, orders) {
+        mahout.notice(event, journey)
+        had_accident = had_accident or event is :soaked | :washed_out
+      }
+    }
+
+    known = Survey.of(journey)
+    ways = best_ways(known)
+    mahout.look_around(0.1, journey, orders.is_sweeping)
+    mahout.look_back(journey, known, ways)
+    bank = if journey.wader.depth() > 0 {
+      0
+    } else {
+      known.surface.channels_before(journey.wader.position)
+    }
+
+    is_warning_due = not banks_trodden.has(bank) and ways[bank - 1] is none
+    banks_trodden.add(bank)
+    scenes.push(Scene { text: mahout.remark.text, had_accident, is_warning_due })
+  }
+
+  scenes
+}
+
+test "each channel with no known way is warned of once, on the bank beyond it, for two seconds" (
+  village: Village,
+  number: RiverNumber,
+) {
+  set_time_limit(2m)
+  scenes = careless_scenes(village, number)
+  for i in 1..scenes.size {
+    (before, scene) = (scenes[i - 1], scenes[i])
+    has_begun = scene.text.contains(no_way_back) and not before.text.contains(no_way_back)
+    expect has_begun == scene.is_warning_due
+    if not has_begun { continue }
+
+    // Any news that's less than four seconds old is still there in front of it.
+    is_news_up = scenes[max(i - 38, 0)..=i].any(it => it.had_accident)
+    expect not is_news_up or scene.text.starts_with("Water over the load!")
+    for later in scenes[i + 1..min(i + 20, scenes.size)] {
+      if later.had_accident { break }
+      expect later.text == scene.text
+    }
+  }
 }
