@@ -49,15 +49,21 @@ pub fn Mahout.look_around(edit self, seconds: F64, journey: Journey, is_sweeping
   @say(advice.urgency, advice.text)
 }
 
-// He warns of each channel only once, so this waits for news of an accident to end.
+// He warns of each channel only once, and she may soon be off its bank, so this never waits.
 pub fn Mahout.look_back(edit self, journey: Journey, survey: Survey, ways: [Way?]) {
-  if journey.stage != :outward or @is_too_busy_for(:refusal) { return }
+  if journey.stage != :outward { return }
   bank = survey.bank_of(journey.wader.square) else return
   if bank == 0 { return }
   channel = bank - 1
   if ways[channel] is not none or @warned_of.has(channel) { return }
   @warned_of.add(channel)
-  @say(:refusal, "We've no known way back over this channel.")
+  warning = "We've no known way back over this channel."
+  if @is_too_busy_for(:refusal) {
+    @remark.text.add(" {warning}")
+    @seconds_left = max(@seconds_left, Urgency.refusal.seconds)
+  } else {
+    @say(:refusal, warning)
+  }
 }
 
 fn Mahout.is_too_busy_for(self, urgency: Urgency) -> Bool {

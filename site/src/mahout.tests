@@ -218,12 +218,12 @@ type Ride {
 fn Ride.run(edit self, seconds: Int, pace: F64) {
   for _ in 0..seconds * 50 {
     if not @journey.is_under_way() { return }
-    was_warning = @mahout.remark.text == no_way_back
+    was_warning = @mahout.remark.text.contains(no_way_back)
     for event in @journey.tick(0.02, Orders { pace }) { @mahout.notice(event, @journey) }
     @mahout.look_around(0.02, @journey, false)
     known = Survey.of(@journey)
     @mahout.look_back(@journey, known, best_ways(known))
-    if @mahout.remark.text != no_way_back { continue }
+    if not @mahout.remark.text.contains(no_way_back) { continue }
     @ticks_warning += 1
     if not was_warning { @warnings.push(@journey.wader.square.column) }
   }
@@ -271,7 +271,7 @@ test "he doesn't warn on the way home" {
   expect homeward.journey.wader.square.column < 60 and homeward.warnings == []
 }
 
-test "news of a ducking just short of the bank is heard out, and then he warns" {
+test "news of a ducking just short of the bank has the warning added, and lasts its four seconds" {
   bed = Bed.of(square => if square.column == 25 {
     19
   } else if 12 <= square.column < 25 {
@@ -282,9 +282,11 @@ test "news of a ducking just short of the bank is heard out, and then he warns" 
 
   var ride = Ride { journey: Journey(River { surface: River(:amtola, 1).surface, bed }) }
   while ride.journey.wader.square.column < 26 { ride.run(1, 1.0) }
-  expect ride.mahout.remark.text == "Water over the load! Box 1 is wet."
-  ride.run(4, 0.0)
-  expect ride.warnings.size == 1
+  expect ride.mahout.remark.text == "Water over the load! Box 1 is wet. {no_way_back}"
+  ride.run(6, 0.0)
+
+  // The deep square took her 42 of the news's 200 ticks.
+  expect ride.warnings == [26] and ride.ticks_warning == 158
 }
 
 // What he's saying at the end of a frame, and what happened in it.

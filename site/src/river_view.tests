@@ -280,6 +280,7 @@ fn crowded_tab(crowding: Crowding) -> BrowserTab {
       tab = on_the_bank("/?village=bogoli&river=9")
       tab.key_down("up")
       wait(15s)
+      expect tab.has_text(css(".advice p"), "are wet. We've no known way back")
       tab
     }
     :going_home => {
