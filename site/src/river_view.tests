@@ -270,7 +270,7 @@ fn clearing_of(tab: BrowserTab) -> Clearing {
   Clearing { top: header.y + header.height, panels }
 }
 
-// The moments with the widest map, the longest remark and the tallest map.
+// The moments with the widest map, a long remark and the tallest map.
 type Crowding = at_meghpara | after_ducking | going_home
 
 fn crowded_tab(crowding: Crowding) -> BrowserTab {
