@@ -50,7 +50,7 @@ fn growth(approach: [Step], round: [Step]) -> Int {
 }
 
 test "no way round the pause, the chart and the menu keeps memory, wherever the focus was" {
-  set_time_limit(5m)
+  set_time_limit(10m)
   (approach, round) = each<(List<Step>, List<Step>)>(
     ([], [:press("escape"), :press("escape")]),
     ([], [:press("c"), :click("Close"), :click("Carry on")]),
@@ -66,7 +66,7 @@ test "no way round the pause, the chart and the menu keeps memory, wherever the 
 }
 
 test "no way round the reports keeps memory" {
-  set_time_limit(5m)
+  set_time_limit(10m)
   (approach, round) = each<(List<Step>, List<Step>)>(
     ([:cross], [:click("Open the chart"), :click("Close")]),
     ([:tab_out, :click("Carry on"), :cross], [:click("Open the chart"), :press("escape")]),

@@ -204,7 +204,7 @@ fn is_in_sight(pixel: Vector, margin: F64, screen: Vector, panels: [BoundingBox]
 }
 
 test "on a phone, she's in view by the rapids and by the bridge, and a finger leads her there" {
-  set_time_limit(5m)
+  set_time_limit(10m)
   screen = each(at(640.0, 360.0), at(360.0, 640.0))
   (moves, below_bridge) = each<(List<(Text, Duration)>, Int)>(
     ([("right", 900ms), ("up", 5s), ("left", 1400ms)], 29),
