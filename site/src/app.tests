@@ -30,6 +30,15 @@ test "a mangled link gives the first river" {
   expect tab.is_checked("Amtola") and tab.value("River number") == "12"
 }
 
+test "the good half of a mangled link is kept" {
+  (link, village, number) = each(
+    ("/?village=bogoli&river=10000", "Bogoli", "12"),
+    ("/?village=atlantis&river=417", "Amtola", "417"),
+  )
+  tab = open_tab(link)
+  expect tab.is_checked(village) and tab.value("River number") == number
+}
+
 test "she can't set off for a river that doesn't exist" {
   tab = open_tab("/")
   tab.type("River number", each("", "0", "10000", "twelve"))

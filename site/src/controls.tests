@@ -36,6 +36,17 @@ test "she keeps walking until both of the keys that walk her are let go" {
   expect position(tab) == [15, 17]
 }
 
+test "all four arrows together neither move her nor turn her" {
+  tab = on_the_bank()
+  arrows = ["up", "down", "left", "right"]
+  for key in arrows { tab.key_down(key) }
+  wait(2s)
+  expect position(tab) == [10, 17]
+  for key in arrows { tab.key_up(key) }
+  hold(tab, "up", 2s)
+  expect position(tab) == [15, 17]
+}
+
 test "the browser's own shortcuts don't move her" {
   tab = on_the_bank()
   tab.key_down(each("ctrl", "alt", "meta"))
@@ -64,6 +75,18 @@ test "she turns toward a pointer that's upstream of her" {
   tab.pointer_down()
   wait(3s)
   expect position(tab)[1] <= 12
+}
+
+test "a key wins over the mouse, which leads her once the key is let go" {
+  tab = on_the_bank()
+  tab.key_down("down")
+  tab.point_at(css(".scene"), 800.0, 300.0)
+  tab.pointer_down()
+  wait(2s)
+  expect position(tab) == [7, 17]
+  tab.key_up("down")
+  wait(3s)
+  expect position(tab) == [14, 16]
 }
 
 test "her trunk sweeps while the pointer leads her, so she stops short of the hole" {

@@ -19,6 +19,27 @@ test "the readings follow her from the bank into a hole" {
   expect readings(tab) == ["2.1 m", "35%", "1.0 m/s", "4 of 6"]
 }
 
+// The clock and the names of the readings, where they're in the color of an alarm.
+fn in_red(tab: BrowserTab) -> List<Text> { tab.texts(css("[role=timer].alarm, .load .alarm dt")) }
+
+test "the clock turns red in its last 20 seconds, and so do a fast slide and a wet box" {
+  set_time_limit(5m)
+  tab = on_the_bank()
+  tab.resize(480, 480)
+  wait(108500ms)
+  expect tab.is_visible("0:21 until dark") and in_red(tab) == []
+  wait(2s)
+  expect in_red(tab) == ["0:19 until dark"]
+
+  tab.click("Pause")
+  tab.click("Restart this crossing")
+  tab.key_down("up")
+  expect becomes_true(10s, () => readings(tab)[0] == "1.4 m")
+  expect readings(tab)[2..] == ["0.2 m/s", "6 of 6"] and in_red(tab) == []
+  expect becomes_true(5s, () => readings(tab)[0] == "2.1 m")
+  expect readings(tab)[2..] == ["1.0 m/s", "4 of 6"] and in_red(tab) == ["Sliding", "Dry boxes"]
+}
+
 // Whether the side view shows water at this height, in the open space ahead of her.
 fn is_muddy_at(tab: BrowserTab, meters: F64) -> Bool {
   scale = tab.bounding_box(css(".load canvas")).width / 280.0

@@ -1,6 +1,6 @@
 import random
 import test_tabs { BrowserTab, becomes_true, css, wait }
-import ./helpers { hold, on_the_bank, position, readings }
+import ./helpers { hold, on_the_bank, position, readings, walk_blindly_across }
 import ./rules/journey { Orders }
 import ./rules/riverbed { Bed, River }
 import ./rules/village { RiverNumber, Village }
@@ -18,6 +18,20 @@ test "he gets a new player into the water and sweeping, and then keeps quiet" {
   tab.press("space")
   wait(2s)
   expect advice(tab) == ""
+}
+
+test "he calmly tells of the rise as she starts for home, until she's on her way" {
+  set_time_limit(3m)
+  tab = on_the_bank("/?village=amtola&river=106")
+  walk_blindly_across(tab)
+  tab.click("Start for home")
+  hint = "The river is up 0.3 m. Check the map before you trust your old path."
+  wait(200ms)
+  expect advice(tab) == hint and tab.count(css(".advice .urgent")) == 0
+  wait(5s)
+  expect advice(tab) == hint
+  tab.key_down("up")
+  expect becomes_true(3500ms, () => advice(tab) != hint)
 }
 
 test "she refuses the hole that she has sounded, and he says how deep it is" {

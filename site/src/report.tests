@@ -71,6 +71,34 @@ test "a poor journey is reported as it was, and leaves a better record standing"
   expect tab.count(role(:img, "2 of 3 stars")) == 1
 }
 
+test "Escape in the report at home opens the menu at the same river, with the stars that she won" {
+  set_time_limit(5m)
+  tab = on_the_bank("/?village=amtola&river=106")
+  walk_blindly_across(tab)
+  tab.click("Start for home")
+  walk_blindly_across(tab)
+  expect tab.is_visible("Box 1 is wet.")
+  tab.press("escape")
+  expect tab.is_checked("Amtola") and tab.value("River number") == "106"
+  expect tab.name_of(css(".village:has([aria-label=Amtola]) .stars")) == "2 of 3 stars"
+}
+
+test "home from the last village, there's none to go on to, and Enter opens the menu" {
+  set_time_limit(15m)
+  tab = on_the_bank("/?village=meghpara&river=12")
+  tab.resize(480, 480)
+  var shadow = Journey(River(:meghpara, 12))
+  pilot_across(tab, edit shadow)
+  tab.click("Start for home")
+  wait(1s)
+  shadow.start_home()
+  pilot_across(tab, edit shadow)
+  expect tab.texts(css("dialog button")) == ["Restart this crossing", "Choose a river"]
+  expect tab.is_focused("Choose a river")
+  tab.press("enter")
+  expect tab.is_checked("Meghpara") and tab.value("River number") == "12"
+}
+
 test "on a phone that's held sideways, the report opens with its boxes in view" {
   set_time_limit(3m)
   tab = on_the_bank()
