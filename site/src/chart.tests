@@ -4,9 +4,9 @@ import ./helpers {
   flood_mark, hex_of, hold, map_color, marked_corner, on_the_bank, pilot_across, pilot_until,
   position, readings, unsounded, walk_blindly_across, way_line,
 }
+import ./rules/fixtures { walk_across }
 import ./rules/grid { Square, every_square }
-import ./rules/journey { Journey, Orders }
-import ./rules/pilot { advance_a_tenth }
+import ./rules/journey { Journey }
 import ./rules/riverbed { River }
 
 with test_tabs
@@ -80,7 +80,7 @@ test "at the village it opens in flood, has every felt depth, and goes back to t
   tab = on_the_bank()
   walk_blindly_across(tab)
   var shadow = Journey(River(:amtola, 12))
-  while shadow.is_under_way() { advance_a_tenth(edit shadow, Orders { pace: 1.0 }) }
+  _ = walk_across(edit shadow)
   tab.click("Open the chart")
   wait(500ms)
   expect chosen_height(tab) == ["In flood"] and channels(tab) == ["Channel 1: no known way."]

@@ -1,8 +1,8 @@
 import test_tabs { BrowserTab, role, wait }
 import ./helpers { hold, on_the_bank, position, readings, walk_blindly_across }
 import ./rules/depth { in_meters }
+import ./rules/fixtures { advance_a_tenth }
 import ./rules/journey { Orders }
-import ./rules/pilot { advance_a_tenth }
 
 with test_tabs
 

@@ -2,8 +2,9 @@
 // from column 10 to column 23 are 0.4, 1.0, 1.0, 1.0, 1.1, 1.0, 1.4, 2.1, 2.7, 2.4, 2.4, 2.1, 1.4
 // and 0.8 m.
 import test_tabs { BrowserTab, TestColor, becomes_true, css, open_tab, wait }
+import ./rules/fixtures { advance_a_tenth }
 import ./rules/journey { Journey, Orders }
-import ./rules/pilot { Pilot, advance_a_tenth }
+import ./rules/pilot { Pilot }
 import ./rules/vector { Vector }
 
 pub fn on_the_bank(address: Str = "/") -> BrowserTab {

@@ -1,8 +1,9 @@
 import random
 import test_tabs { BrowserTab, becomes_true, css, wait }
 import ./helpers { hold, on_the_bank, position, readings, walk_blindly_across }
+import ./rules/fixtures { over_made_up_bed }
 import ./rules/journey { Orders }
-import ./rules/riverbed { Bed, River }
+import ./rules/riverbed { River }
 import ./rules/village { RiverNumber, Village }
 import ./rules/ways { best_ways }
 
@@ -155,9 +156,8 @@ test "he warns of a slide until she's angled upstream" {
 }
 
 test "news of a ducking stays up for four seconds, and then gives way to what's to be done" {
-  bed = Bed.of(square => if square.column < 8 { 0 } else { 20 })
-  var journey = Journey(River { surface: River(:amtola, 1).surface, bed }), mahout = Mahout()
-  var heard = List<Text>()
+  var journey = over_made_up_bed(:amtola, square => if square.column < 8 { 0 } else { 20 })
+  var mahout = Mahout(), heard = List<Text>()
   for _ in 0..400 {
     for event in journey.tick(0.02, Orders { pace: 1.0 }) { mahout.notice(event, journey) }
     mahout.look_around(0.02, journey, false)
@@ -246,13 +246,13 @@ fn Ride.run(edit self, seconds: Int, pace: F64) {
 // Meghpara's channels are columns 12 to 25, 33 to 45 and 54 to 66 here. They're 0.8 m deep, but for
 // one column of 1.4 m in each of these, which the flood drowns.
 fn ride_over(drowning: [Int]) -> Ride {
-  bed = Bed.of(square => match square.column {
+  journey = over_made_up_bed(:meghpara, square => match square.column {
     column if drowning.has(column) => 14
     12..=25 | 33..=45 | 54..=66 => 8
     else => -10
   })
 
-  Ride { journey: Journey(River { surface: River(:meghpara, 1).surface, bed }) }
+  Ride { journey }
 }
 
 test "he warns on the first square of the bank beyond each channel that has no way, and no other" {
@@ -286,15 +286,13 @@ test "he doesn't warn on the way home" {
 }
 
 test "news of a ducking just short of the bank has the warning added, and lasts its four seconds" {
-  bed = Bed.of(square => if square.column == 25 {
-    19
-  } else if 12 <= square.column < 25 {
-    8
-  } else {
-    0
+  journey = over_made_up_bed(:amtola, square => match square.column {
+    12..=24 => 8
+    25 => 19
+    else => 0
   })
 
-  var ride = Ride { journey: Journey(River { surface: River(:amtola, 1).surface, bed }) }
+  var ride = Ride { journey }
   while ride.journey.wader.square.column < 26 { ride.run(1, 1.0) }
   expect ride.mahout.remark.text == "Water over the load! Box 1 is wet. {no_way_back}"
   ride.run(6, 0.0)

@@ -8,9 +8,8 @@ import ./helpers {
   flood_mark, hex_of, hold, marked_corner, on_the_bank, pilot_across, position, walk_blindly_across,
 }
 import ./rules/depth { Depth }
+import ./rules/fixtures { standing_at, walk_across }
 import ./rules/grid { every_square }
-import ./rules/journey { Orders, standing_at }
-import ./rules/pilot { advance_a_tenth }
 import ./rules/riverbed { River }
 import ./rules/vector { turn_between }
 
@@ -32,7 +31,7 @@ fn color_in_world(tab: BrowserTab, view_from: Camera, point: Vector) -> TestColo
 
 fn cross_blindly(tab: BrowserTab, edit shadow: Journey) {
   walk_blindly_across(tab)
-  while shadow.is_under_way() { advance_a_tenth(edit shadow, Orders { pace: 1.0 }) }
+  _ = walk_across(edit shadow)
 }
 
 // The depth that the rules give a square, and which points of it the page has inked.

@@ -1,6 +1,5 @@
+import ./fixtures { along_row, having_felt, walk_across }
 import ./grid { Column, Row }
-import ./journey { Orders, along_row, having_felt }
-import ./pilot { advance_a_tenth }
 import ./riverbed { River }
 
 fn marked(journey: Journey) -> List<Square> {
@@ -24,7 +23,7 @@ test "of 1.5, 1.6 and 2.1 m, only 1.6 m drowns in a flood of 0.3 m, and she stil
 
 test "the marks stay at the village, and go when she starts for home" {
   var journey = having_felt(River(:amtola, 12), along_row(9, 14, 16))
-  while journey.is_under_way() { advance_a_tenth(edit journey, Orders { pace: 1.0 }) }
+  _ = walk_across(edit journey)
   expect marked(journey).has(Square { column: 15, row: 9 })
   journey.start_home()
   expect marked(journey) == []

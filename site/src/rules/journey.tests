@@ -1,38 +1,19 @@
 import fnv
 import random
 import ./depth { Level }
-import ./riverbed { Bed }
+import ./fixtures { over_made_up_bed, run }
 import ./village { RiverNumber, Village }
+
+// Only this file can set a journey's fields, so fixtures.tests sets them through this.
+pub fn rigged(take journey: Journey, take wader: Wader, heading: F64) -> Journey {
+  Journey { ..journey, wader, heading }
+}
 
 const walk = Orders { pace: 1.0 }
 
 // Amtola's river, 56 m from side to side, over a flat bed from 18 m to 39 m.
 fn over_flat_bed(level: Level) -> Journey {
-  bed = Bed.of(square => if 12 <= square.column < 26 { level } else { -10 })
-  Journey(River { surface: River(:amtola, 1).surface, bed })
-}
-
-// She's still on the home bank, but has felt just these squares.
-pub fn having_felt(take river: River, squares: [Square]) -> Journey {
-  var journey = Journey(river)
-  for square in squares { journey.wader.feel(square.center()) }
-  journey
-}
-
-pub fn standing_at(take journey: Journey, position: Vector, heading: F64) -> Journey {
-  journey.wader.carry(position)
-  journey.heading = heading
-  journey
-}
-
-pub fn along_row(row: Int, first: Int, last: Int) -> List<Square> {
-  List.filled_by(last - first + 1, i => Square { column: first + i, row })
-}
-
-fn run(edit journey: Journey, seconds: Int, orders: Orders) -> List<Event> {
-  var events = List<Event>()
-  for _ in 0..seconds * 50 { events.append(journey.tick(0.02, orders)) }
-  events
+  over_made_up_bed(:amtola, square => if 12 <= square.column < 26 { level } else { -10 })
 }
 
 fn conditions(boxes: [BallotBox]) -> Text { boxes.map(box => box.condition.name).join(" ") }

@@ -1,10 +1,10 @@
 import fnv
 import random
+import ./fixtures { along_row, earned, having_felt, over_made_up_bed, run, walk_across }
 import ./grid { Square }
-import ./journey { Event, Journey, Orders, along_row, having_felt }
+import ./journey { Journey, Orders }
 import ./pilot { pilot_across }
-import ./riverbed { Bed, River }
-import ./stars { Star }
+import ./riverbed { River }
 import ./survey { Survey }
 import ./village { RiverNumber, Village }
 import ./ways { best_ways }
@@ -40,8 +40,8 @@ fn log_crossing(edit journey: Journey, edit rng: random.Rng) -> Text {
   }
 
   reports = [journey.at_village, journey.at_home].map(boxes => "{wet_numbers(boxes).size}")
-  earned = Star.all.filter(star => stars.is_earned(star, journey)).map(star => star.name)
-  log + "{reports.join(" ")} {earned.join(" ")}\n"
+  won = earned(journey).map(star => star.name)
+  log + "{reports.join(" ")} {won.join(" ")}\n"
 }
 
 // These hashes were taken before the boxes could be lashed higher.
@@ -62,22 +62,6 @@ test "with the usual lashing, the same orders give the same journey, boxes, time
   expect hashes == ["2eb1afa8eb7715de", "40eebd15fa943883", "2ea6b2c317fa6aaa", "4f2c117cf526f878"]
 }
 
-fn walk_across(edit journey: Journey) -> List<Event> {
-  var events = List<Event>()
-  while journey.is_under_way() { events.append(journey.tick(0.02, Orders { pace: 1.0 })) }
-  events
-}
-
-fn at_amtola(river: River) -> Journey {
-  var journey = Journey(river)
-  _ = walk_across(edit journey)
-  journey
-}
-
-fn earned(journey: Journey) -> List<Star> {
-  Star.all.filter(star => stars.is_earned(star, journey))
-}
-
 test "lashed higher, each box stays dry in 0.2 m more water, and level water doesn't wet it" {
   (number, deepest, usual, high) = each<(RiverNumber, Int, List<Int>, List<Int>)>(
     (106, 20, [1], []),
@@ -85,7 +69,8 @@ test "lashed higher, each box stays dry in 0.2 m more water, and level water doe
     (179, 29, [1, 2, 3, 4, 5, 6], [1, 2, 3, 4, 5]),
   )
   (lashing, wet) = each((Lashing.usual, usual), (Lashing.high, high))
-  var journey = at_amtola(River(:amtola, number))
+  var journey = Journey(River(:amtola, number))
+  _ = walk_across(edit journey)
   expect wet_numbers(journey.at_village) == []
   journey.start_home(lashing: lashing)
   expect walk_across(edit journey).has(:soaked) == (wet != [])
@@ -107,7 +92,7 @@ test "lashing takes 30 seconds, once, and only at the village" {
 
 test "lashing can bring on the night, which costs only the daylight's star" {
   var journey = Journey(River(:amtola, 106))
-  for _ in 0..90 * 50 { _ = journey.tick(0.02, Orders {}) }
+  _ = run(edit journey, 90, Orders {})
   _ = walk_across(edit journey)
   expect journey.daylight_left().ceil() == 25.0
   journey.start_home(lashing: :high)
@@ -120,12 +105,12 @@ test "lashing can bring on the night, which costs only the daylight's star" {
 // another depth in flood.
 test "lashing dries no box, and there's news only of a box that has just got wet" {
   (out, back) = (each(17..=30), each(17..=32))
-  bed = Bed.of(square => match square.column {
+  var journey = over_made_up_bed(:amtola, square => match square.column {
     18 => if square.row >= 11 { out } else { back - 3 }
     else => -10
   })
 
-  var journey = at_amtola(River { surface: River(:amtola, 1).surface, bed })
+  _ = walk_across(edit journey)
   wet_out = [18, 20, 22, 24, 26, 28].count(bottom => out > bottom)
   wet_back = [20, 22, 24, 26, 28, 30].count(bottom => back > bottom)
   journey.start_home(lashing: :high)

@@ -1,6 +1,7 @@
 // A careful player, who sees only the map and has only the keys, and looks ten times a second. It
 // shows that the rivers can be won, and lets the page's tests play a whole game.
 import ./depth { is_too_deep }
+import ./fixtures { advance_a_tenth }
 import ./grid { Column, Row, Square, row_count, square_at }
 import ./journey { Journey, Orders }
 import ./load
@@ -33,10 +34,6 @@ pub fn Pilot.orders(edit self, journey: Journey) -> Orders {
     is_sweeping: is_risky
       and ahead[..min(2, ahead.size)].any(it => not journey.wader.soundings.has(it)),
   }
-}
-
-pub fn advance_a_tenth(edit journey: Journey, orders: Orders) {
-  for _ in 0..5 { _ = journey.tick(0.02, orders) }
 }
 
 fn neighbor(square: Square, across: Int, down: Int) -> Square? {

@@ -1,9 +1,9 @@
 import fnv
 import ./depth { Rise, depth_over, is_too_deep }
+import ./fixtures { advance_a_tenth }
 import ./footing
 import ./grid { Column, Row, square_at }
 import ./journey { Journey, Orders }
-import ./pilot
 import ./stars
 import ./surface { landing_meters }
 import ./vector { turn_between }
@@ -91,7 +91,7 @@ fn steer_along(edit journey: Journey, line: [Vector]) {
         pace: if turn.abs() < 1.2 { 1.0 } else { 0.0 },
       }
 
-      pilot.advance_a_tenth(edit journey, orders)
+      advance_a_tenth(edit journey, orders)
     }
   }
 }

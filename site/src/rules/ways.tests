@@ -1,6 +1,6 @@
 import random
+import ./fixtures { along_row, having_felt }
 import ./grid { every_square, max_columns, row_count }
-import ./journey { along_row, having_felt }
 import ./riverbed { River }
 import ./village { RiverNumber, Village }
 
