@@ -1,10 +1,9 @@
 import test_tabs { BoundingBox, BrowserTab, becomes_true, css, open_blank_tab, role, wait }
 import ./drawing/soundings { band_of }
 import ./helpers {
-  flood_mark, hex_of, hold, map_color, marked_corner, on_the_bank, pilot_across, pilot_until,
-  position, readings, unsounded, walk_blindly_across, way_line,
+  flood_mark, hex_of, hold, map_color, marked_corner, on_the_bank, pilot_by_keys,
+  pilot_by_keys_until, position, readings, unsounded, walk_blindly_with, way_line,
 }
-import ./rules/fixtures { walk_across }
 import ./rules/grid { Square, every_square }
 import ./rules/journey { Journey }
 import ./rules/riverbed { River }
@@ -78,9 +77,8 @@ fn is_written(tab: BrowserTab, square: Square, depth: Int) -> Bool {
 test "at the village it opens in flood, has every felt depth, and goes back to the report" {
   set_time_limit(5m)
   tab = on_the_bank()
-  walk_blindly_across(tab)
   var shadow = Journey(River(:amtola, 12))
-  _ = walk_across(edit shadow)
+  walk_blindly_with(tab, edit shadow)
   tab.click("Open the chart")
   wait(500ms)
   expect chosen_height(tab) == ["In flood"] and channels(tab) == ["Channel 1: no known way."]
@@ -109,11 +107,11 @@ test "a way that she sounds on the way home is charted, until the crossing is re
   set_time_limit(10m)
   tab = on_the_bank()
   var shadow = Journey(River(:amtola, 12))
-  pilot_across(tab, edit shadow)
+  pilot_by_keys(tab, edit shadow)
   tab.click("Start for home")
   wait(1s)
   shadow.start_home()
-  pilot_until(tab, edit shadow, it => it.wader.position.x < 14.0)
+  pilot_by_keys_until(tab, edit shadow, it => it.wader.position.x < 14.0)
   expect has_line(tab, ".chart canvas")
   open_from_pause(tab)
   expect channels(tab) == ["Channel 1: a known way, 1.7 m at its deepest in flood."]

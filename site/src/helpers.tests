@@ -1,8 +1,10 @@
-// The page's tests play Amtola's first river. She sets off along row 11 of its bed, whose depths
-// from column 10 to column 23 are 0.4, 1.0, 1.0, 1.0, 1.1, 1.0, 1.4, 2.1, 2.7, 2.4, 2.4, 2.1, 1.4
-// and 0.8 m.
+// What the page's tests share. What needs no page is in rules/fixtures.tests.
+//
+// Most of them play Amtola's first river. She sets off along row 11 of its bed, whose depths from
+// column 10 to column 23 are 0.4, 1.0, 1.0, 1.0, 1.1, 1.0, 1.4, 2.1, 2.7, 2.4, 2.4, 2.1, 1.4 and
+// 0.8 m.
 import test_tabs { BrowserTab, TestColor, becomes_true, css, open_tab, wait }
-import ./rules/fixtures { advance_a_tenth }
+import ./rules/fixtures { advance_a_tenth, walk_across }
 import ./rules/journey { Journey, Orders }
 import ./rules/pilot { Pilot }
 import ./rules/vector { Vector }
@@ -34,6 +36,12 @@ pub fn walk_blindly_across(tab: BrowserTab) {
   tab.key_up("up")
 }
 
+// `shadow` is the same journey, played by the rules alone, which says what the page should show.
+pub fn walk_blindly_with(tab: BrowserTab, edit shadow: Journey) {
+  walk_blindly_across(tab)
+  _ = walk_across(edit shadow)
+}
+
 // The depth, her weight on her feet, how fast she's sliding and how many boxes are dry.
 pub fn readings(tab: BrowserTab) -> List<Text> { tab.texts(css(".load dd")) }
 
@@ -55,6 +63,12 @@ pub fn map_color(
   hex_of(color)
 }
 
+// The side view's color at a point that's so many meters ahead of her and above the bed.
+pub fn side_view_color(tab: BrowserTab, ahead: F64, above: F64) -> TestColor {
+  scale = tab.bounding_box(css(".load canvas")).width / 280.0
+  tab.color_at(css(".load canvas"), (131.6 + 46.0 * ahead) * scale, (176.0 - 46.0 * above) * scale)
+}
+
 pub fn hex_of(color: TestColor) -> Text { "#{color.r.hex(2)}{color.g.hex(2)}{color.b.hex(2)}" }
 
 pub const unsounded = "#dcc69a"
@@ -66,11 +80,11 @@ pub const marked_corner = Vector { x: 0.48, y: -0.48 }
 
 // Plays a crossing on the keys, as the pilot would. `shadow` is moved on in step with the page, so
 // that the pilot has something to look at.
-pub fn pilot_across(tab: BrowserTab, edit shadow: Journey) {
-  pilot_until(tab, edit shadow, it => not it.is_under_way())
+pub fn pilot_by_keys(tab: BrowserTab, edit shadow: Journey) {
+  pilot_by_keys_until(tab, edit shadow, it => not it.is_under_way())
 }
 
-pub fn pilot_until(tab: BrowserTab, edit shadow: Journey, is_done: fn(Journey) -> Bool) {
+pub fn pilot_by_keys_until(tab: BrowserTab, edit shadow: Journey, is_done: fn(Journey) -> Bool) {
   var pilot = Pilot(), last = Orders {}, unplayed = 0s
   while not is_done(shadow) {
     orders = pilot.orders(shadow)

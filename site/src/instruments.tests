@@ -1,7 +1,7 @@
 import test_tabs { BrowserTab, becomes_true, css, wait }
 import ./helpers {
-  flood_mark, hold, map_color, marked_corner, on_the_bank, position, readings, unsounded,
-  pilot_across, walk_blindly_across, way_line,
+  flood_mark, hold, map_color, marked_corner, on_the_bank, pilot_by_keys, position, readings,
+  side_view_color, unsounded, walk_blindly_across, way_line,
 }
 import ./rules/journey { Journey }
 import ./rules/riverbed { River }
@@ -42,8 +42,7 @@ test "the clock turns red in its last 20 seconds, and so do a fast slide and a w
 
 // Whether the side view shows water at this height, in the open space ahead of her.
 fn is_muddy_at(tab: BrowserTab, meters: F64) -> Bool {
-  scale = tab.bounding_box(css(".load canvas")).width / 280.0
-  color = tab.color_at(css(".load canvas"), 272.0 * scale, (176.0 - 46.0 * meters) * scale)
+  color = side_view_color(tab, 3.05, meters)
   color.r > color.b + 30
 }
 
@@ -107,7 +106,7 @@ test "every map marks a felt square that the flood will drown, until she starts 
 
   // The pilot feels all four.
   var shadow = Journey(River(:amtola, 12))
-  pilot_across(tab, edit shadow)
+  pilot_by_keys(tab, edit shadow)
   expect marks_on(tab, "dialog canvas") == [false, true, false, true]
   tab.click("Start for home")
   wait(1s)

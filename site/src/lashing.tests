@@ -1,12 +1,14 @@
 // Holding Up takes her over Amtola 106 with every box dry, and into 2.0 m of water on the way home.
-import test_tabs { BrowserTab, TestColor, becomes_true, css, open_tab, role, wait }
-import ./helpers { hex_of, hold, map_color, on_the_bank, readings, walk_blindly_across }
+import test_tabs { BrowserTab, becomes_true, css, open_tab, role, wait }
+import ./helpers {
+  hex_of, hold, map_color, on_the_bank, readings, side_view_color, walk_blindly_across,
+}
 
 with test_tabs
 
 const checkbox = "Lash the boxes 0.2 m higher (takes 30 seconds)"
 
-fn at_amtola(number: Int, dawdling: Duration = 0s) -> BrowserTab {
+fn in_report_at_amtola(number: Int, dawdling: Duration = 0s) -> BrowserTab {
   tab = open_tab("/?village=amtola&river={number}")
   tab.resize(480, 480)
   tab.set_frame_rate(10)
@@ -57,7 +59,7 @@ fn expect_a_dry_way_home(tab: BrowserTab) {
 
 test "unticked, 2.0 m of water wets box 1" {
   set_time_limit(5m)
-  tab = at_amtola(106)
+  tab = in_report_at_amtola(106)
   tab.click("Start for home")
   expect clock(tab) == "1:55 until dark"
   expect_a_ducking(tab)
@@ -65,7 +67,7 @@ test "unticked, 2.0 m of water wets box 1" {
 
 test "ticked, the same water wets no box, for 30 seconds of daylight" {
   set_time_limit(5m)
-  tab = at_amtola(106)
+  tab = in_report_at_amtola(106)
   tab.click(checkbox)
   expect clock(tab) == "1:55 until dark"
   tab.click("Start for home")
@@ -86,7 +88,7 @@ test "in deeper water, lashing saves one box" {
     (179, false, "Every box is wet."),
     (179, true, "Boxes 1, 2, 3, 4 and 5 are wet."),
   )
-  tab = at_amtola(number)
+  tab = in_report_at_amtola(number)
   if is_ticked { tab.click(checkbox) }
   tab.click("Start for home")
   expect watch_crossing(tab).has_cried and report(tab)[1] == verdict
@@ -94,7 +96,7 @@ test "in deeper water, lashing saves one box" {
 
 test "lashing takes its 30 seconds even if that brings on the night" {
   set_time_limit(5m)
-  tab = at_amtola(106, dawdling: 90s)
+  tab = in_report_at_amtola(106, dawdling: 90s)
   tab.click(checkbox)
   expect clock(tab) == "0:25 until dark"
   tab.click("Start for home")
@@ -106,7 +108,7 @@ test "lashing takes its 30 seconds even if that brings on the night" {
 
 test "the tick outlasts a look at the chart, but not a restart, and can be taken back" {
   set_time_limit(5m)
-  tab = at_amtola(106)
+  tab = in_report_at_amtola(106)
   tab.click(checkbox)
   tab.click("Open the chart")
   tab.click("Close")
@@ -129,12 +131,6 @@ test "a box that got wet on the way out is still wet once it's lashed higher" {
   tab.click(checkbox)
   tab.click("Start for home")
   expect readings(tab)[3] == "1 of 6"
-}
-
-// The side view's color at a point that's so many meters ahead of her and above the bed.
-fn side_view_color(tab: BrowserTab, x: F64, y: F64) -> TestColor {
-  scale = tab.bounding_box(css(".load canvas")).width / 280.0
-  tab.color_at(css(".load canvas"), (131.6 + 46.0 * x) * scale, (176.0 - 46.0 * y) * scale)
 }
 
 // The heights in decimeters of the red line, and of the bottom and the top of the odd boxes' stack
@@ -164,7 +160,7 @@ fn first_lesson(tab: BrowserTab) -> Text {
 
 test "the side view and the pause have the lashing through a restart, but not on a new journey" {
   set_time_limit(5m)
-  tab = at_amtola(106)
+  tab = in_report_at_amtola(106)
   tab.click(checkbox)
   expect heights_in_side_view(tab) == [18, 18, 30, 20, 32]
   tab.click("Start for home")
@@ -184,7 +180,7 @@ test "the side view and the pause have the lashing through a restart, but not on
 // On the way out she felt 1.4, 1.6, 1.6 and 1.4 m in these squares.
 test "ticked, the map still colors 1.9 m as too deep, and shows no way through it" {
   set_time_limit(5m)
-  tab = at_amtola(106)
+  tab = in_report_at_amtola(106)
   tab.click(checkbox)
   tab.click("Start for home")
   tab.resize(1000, 600)

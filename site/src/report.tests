@@ -1,6 +1,6 @@
 import test_tabs { BrowserTab, css, role, wait }
 import ./helpers {
-  hold, map_color, on_the_bank, pilot_across, readings, unsounded, walk_blindly_across,
+  hold, map_color, on_the_bank, pilot_by_keys, readings, unsounded, walk_blindly_across,
 }
 import ./rules/journey { Journey }
 import ./rules/riverbed { River }
@@ -13,7 +13,7 @@ test "a careful journey earns three stars, which are still there after a reload"
   set_time_limit(10m)
   tab = on_the_bank()
   var shadow = Journey(River(:amtola, 12))
-  pilot_across(tab, edit shadow)
+  pilot_by_keys(tab, edit shadow)
   expect tab.is_visible("Arrived at Amtola") and tab.is_visible("Every box is dry.")
   expect box_lines(tab) == "Box 1 dry, Box 2 dry, Box 3 dry, Box 4 dry, Box 5 dry, Box 6 dry"
 
@@ -26,7 +26,7 @@ test "a careful journey earns three stars, which are still there after a reload"
   expect map_color(tab, 12, 10) == "#7ccbdc" and map_color(tab, 18, 1) == unsounded
 
   shadow.start_home()
-  pilot_across(tab, edit shadow)
+  pilot_by_keys(tab, edit shadow)
   expect tab.is_visible("Home from Amtola in 1:13") and tab.is_visible("0:57 until dark")
   expect tab.texts(css(".goals li"))
     == ["Won: Delivered dry", "Won: Brought home dry", "Won: Home before dark"]
@@ -88,11 +88,11 @@ test "home from the last village, there's none to go on to, and Enter opens the 
   tab = on_the_bank("/?village=meghpara&river=12")
   tab.resize(480, 480)
   var shadow = Journey(River(:meghpara, 12))
-  pilot_across(tab, edit shadow)
+  pilot_by_keys(tab, edit shadow)
   tab.click("Start for home")
   wait(1s)
   shadow.start_home()
-  pilot_across(tab, edit shadow)
+  pilot_by_keys(tab, edit shadow)
   expect tab.texts(css("dialog button")) == ["Restart this crossing", "Choose a river"]
   expect tab.is_focused("Choose a river")
   tab.press("enter")

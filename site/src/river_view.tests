@@ -5,10 +5,11 @@ import test_tabs { BoundingBox, BrowserTab, TestColor, css, wait }
 import ./drawing/elephant
 import ./drawing/soundings { band_of }
 import ./helpers {
-  flood_mark, hex_of, hold, marked_corner, on_the_bank, pilot_across, position, walk_blindly_across,
+  flood_mark, hex_of, hold, marked_corner, on_the_bank, pilot_by_keys, position, side_view_color,
+  walk_blindly_across, walk_blindly_with,
 }
 import ./rules/depth { Depth }
-import ./rules/fixtures { standing_at, walk_across }
+import ./rules/fixtures { standing_at }
 import ./rules/grid { every_square }
 import ./rules/riverbed { River }
 import ./rules/vector { turn_between }
@@ -27,11 +28,6 @@ fn settled_camera(tab: BrowserTab, shadow: Journey) -> Camera {
 fn color_in_world(tab: BrowserTab, view_from: Camera, point: Vector) -> TestColor {
   pixel = (point - view_from.top_left()) * view_from.scale
   tab.color_at(css(".scene"), pixel.x, pixel.y)
-}
-
-fn cross_blindly(tab: BrowserTab, edit shadow: Journey) {
-  walk_blindly_across(tab)
-  _ = walk_across(edit shadow)
 }
 
 // The depth that the rules give a square, and which points of it the page has inked.
@@ -64,7 +60,7 @@ test "on the way home, the numbers on the water include the rise" {
   set_time_limit(5m)
   tab = on_the_bank()
   var shadow = Journey(River(:amtola, 12))
-  cross_blindly(tab, edit shadow)
+  walk_blindly_with(tab, edit shadow)
   samples = read_numerals(tab, shadow)
   tab.click("Start for home")
   shadow.start_home()
@@ -86,10 +82,8 @@ fn boxes_on_her_back(tab: BrowserTab, shadow: Journey) -> Text {
 
 // In the side view, each box is read just above its bottom, from 1.8 m up to 2.8 m.
 fn boxes_at_her_side(tab: BrowserTab) -> Text {
-  scale = tab.bounding_box(css(".load canvas")).width / 280.0
   corners = List.filled_by(6, i => at(if i % 2 == 0 { -0.92 } else { -0.36 }, 1.88 + 0.2 * F64(i)))
-  pixels = corners.map(it => at(131.6 + 46.0 * it.x, 176.0 - 46.0 * it.y) * scale)
-  pixels.map(it => tin_name(tab.color_at(css(".load canvas"), it.x, it.y))).join(" ")
+  corners.map(it => tin_name(side_view_color(tab, it.x, it.y))).join(" ")
 }
 
 fn tin_name(color: TestColor) -> Text {
@@ -107,7 +101,7 @@ test "both pictures paint each box as dry or wet, just as it is" {
   expect boxes_on_her_back(tab, shadow) == "dry dry dry dry dry dry"
   expect boxes_at_her_side(tab) == "dry dry dry dry dry dry"
   tab.resize(900, 600)
-  cross_blindly(tab, edit shadow)
+  walk_blindly_with(tab, edit shadow)
   expect boxes_on_her_back(tab, shadow) == "wet wet wet wet wet dry"
   expect boxes_at_her_side(tab) == "wet wet wet wet wet dry"
 }
@@ -116,7 +110,7 @@ test "the water has a mark on each felt square from 1.6 to 1.8 m, and on no othe
   set_time_limit(5m)
   tab = on_the_bank()
   var shadow = Journey(River(:amtola, 12))
-  pilot_across(tab, edit shadow)
+  pilot_by_keys(tab, edit shadow)
   view_from = settled_camera(tab, shadow)
   in_view = every_square().filter(square => view_from.sees(square.center(), -0.75))
   marked = in_view.filter(square => {
@@ -139,7 +133,7 @@ test "a way is on the water only on the way home, where it hides no depth" {
   set_time_limit(5m)
   tab = on_the_bank("/?village=amtola&river=11")
   var shadow = Journey(River(:amtola, 11))
-  cross_blindly(tab, edit shadow)
+  walk_blindly_with(tab, edit shadow)
   expect not colors_from(tab, settled_camera(tab, shadow), 34.1).any(is_way_green)
   tab.click("Start for home")
   shadow.start_home()
