@@ -3,7 +3,7 @@ import browser
 import router
 import ./controls
 import ./drawing/effects { Effects }
-import ./mahout { Mahout }
+import ./mahout { Mahout, Remark, news_of }
 import ./records
 import ./rules/frame { Frame }
 import ./rules/journey { Event, Journey, Orders }
@@ -126,17 +126,17 @@ task bring_report {
 
 fn advance(frame: Frame) {
   orders = controls.orders(@journey)
+  var news = List<Remark>()
   for _ in 0..frame.ticks {
     for event in tick_journey(frame, orders) {
       @effects.show(event, @journey)
-      @mahout.notice(event, @journey)
+      if news_of(event, @journey) is some(remark) { news.push(remark) }
       sounds.play(event, @journey)
     }
   }
 
   @effects.advance(frame.seconds(), @journey, orders.turn.clamp(-1.0, 1.0))
-  @mahout.look_around(frame.seconds(), @journey, orders.is_sweeping)
-  @mahout.look_back(@journey, @survey, @known_ways)
+  @mahout.speak_for_frame(frame.seconds(), news, @journey, orders.is_sweeping, @survey, @known_ways)
 }
 
 fn tick_journey(frame: Frame, orders: Orders) -> List<Event> {

@@ -47,8 +47,8 @@ view Advice() {
   live remark = game.mahout.remark
 
   <div class="advice" role="status">
-    if game.screen == :playing and @remark.urgency != :quiet {
-      <p class.urgent={@remark.urgency != :hint}>{@remark.text}</p>
+    if game.screen == :playing and @remark.topic != :silence {
+      <p class.urgent={@remark.topic != :hint}>{@remark.text}</p>
     }
   </div>
 }

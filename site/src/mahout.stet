@@ -8,16 +8,17 @@ import ./rules/vector { Vector }
 import ./rules/ways { Way }
 import ./words
 
-// A remark stays up for this many seconds, unless something more pressing comes along.
-pub table Urgency | seconds: F64 {
-  quiet           | 0.0
-  hint            | 1.5
-  warning         | 1.5
-  refusal         | 2.0
-  accident        | 4.0
+// What a remark is about. It stays up for its seconds, unless one that's at least as urgent comes.
+pub table Topic | urgency: Int | seconds: F64 {
+  silence       | 0            | 0.0
+  hint          | 1            | 1.5
+  danger        | 2            | 1.5
+  refusal       | 3            | 2.0
+  no_way_back   | 3            | 2.0
+  accident      | 4            | 4.0
 }
 
-pub data Remark { urgency: Urgency = :quiet, text: Text = "" }
+pub data Remark { topic: Topic = :silence, text: Text = "" }
 
 pub type Mahout {
   pub readonly remark: Remark = Remark {},
@@ -28,52 +29,70 @@ pub type Mahout {
 
 pub fn Mahout.new() -> Mahout { Mahout {} }
 
-pub fn Mahout.notice(edit self, event: Event, journey: Journey) {
+// His words for an event. They go by the journey as it is just after that event's tick.
+pub fn news_of(event: Event, journey: Journey) -> Remark? {
   match event {
     :refused(square) => {
       depth = journey.wader.charted_depth(square) else panic("she refuses only what she has felt")
       is_downstream = square.row > journey.wader.square.row
       advice = if is_downstream { "Angle her upstream." } else { "Find another way." }
-      @say(:refusal, "It's {in_meters(depth)} m there, and she won't step in. {advice}")
+      text = "It's {in_meters(depth)} m there, and she won't step in. {advice}"
+      Remark { topic: :refusal, text }
     }
-    :soaked => @say(:accident, "Water over the load! {words.verdict(journey.boxes())}")
-    :washed_out =>
-      @say(:accident, "The rapids took her. Walking back cost {washout_seconds} seconds.")
-    :sounded(_) | :arrived => return
+    :soaked => Remark {
+      topic: :accident,
+      text: "Water over the load! {words.verdict(journey.boxes())}",
+    }
+    :washed_out => Remark {
+      topic: :accident,
+      text: "The rapids took her. Walking back cost {washout_seconds} seconds.",
+    }
+    :sounded(_) | :arrived => none
   }
 }
 
-pub fn Mahout.look_around(edit self, seconds: F64, journey: Journey, is_sweeping: Bool) {
+// All that he does in a frame, once its ticks have run. The order matters. The news comes before
+// the frame's seconds are counted off, since it happened during them. The advice comes after, so
+// that it replaces a remark that has just run out. The warning of no way back comes last, so that
+// it can join news from this same frame, and has its full time.
+pub fn Mahout.speak_for_frame(
+  edit self,
+  seconds: F64,
+  news: [Remark],
+  journey: Journey,
+  is_sweeping: Bool,
+  survey: Survey,
+  ways: [Way?],
+) {
+  for remark in news { @say(remark) }
   @seconds_left -= seconds
-  advice = advice_for(journey, is_sweeping)
-  @say(advice.urgency, advice.text)
+  @say(advice_for(journey, is_sweeping))
+  if channel_with_no_way_back(journey, survey, ways) is some(channel) { @warn_once_of(channel) }
 }
 
-// He warns of each channel only once, and she may soon be off its bank, so this never waits.
-pub fn Mahout.look_back(edit self, journey: Journey, survey: Survey, ways: [Way?]) {
-  if journey.stage != :outward { return }
-  bank = survey.bank_of(journey.wader.square) else return
-  if bank == 0 { return }
-  channel = bank - 1
-  if ways[channel] is not none or @warned_of.has(channel) { return }
+// On the way out, the channel whose far bank she's standing on, if it has no known way.
+fn channel_with_no_way_back(journey: Journey, survey: Survey, ways: [Way?]) -> Int? {
+  if journey.stage != :outward { return none }
+  bank = try survey.bank_of(journey.wader.square)
+  if bank > 0 and ways[bank - 1] is none { bank - 1 } else { none }
+}
+
+fn Mahout.warn_once_of(edit self, channel: Int) {
+  if @warned_of.has(channel) { return }
   @warned_of.add(channel)
-  warning = "We've no known way back over this channel."
-  if @is_too_busy_for(:refusal) {
-    @remark.text.add(" {warning}")
-    @seconds_left = max(@seconds_left, Urgency.refusal.seconds)
-  } else {
-    @say(:refusal, warning)
+  @say(Remark { topic: :no_way_back, text: "We've no known way back over this channel." })
+}
+
+// A remark is dropped while a more urgent one is up. But the warning of no way back comes only
+// once, so it's added to news of an accident, which is all that outranks it.
+fn Mahout.say(edit self, remark: Remark) {
+  if @seconds_left <= 0.0 or remark.topic.urgency >= @remark.topic.urgency {
+    @remark = remark
+    @seconds_left = remark.topic.seconds
+  } else if remark.topic == :no_way_back {
+    @remark.text.add(" {remark.text}")
+    @seconds_left = max(@seconds_left, remark.topic.seconds)
   }
-}
-
-fn Mahout.is_too_busy_for(self, urgency: Urgency) -> Bool {
-  @seconds_left > 0.0 and Int(urgency) < Int(@remark.urgency)
-}
-
-fn Mahout.say(edit self, urgency: Urgency, text: Str) {
-  if @is_too_busy_for(urgency) { return }
-  @remark = Remark { urgency, text }
-  @seconds_left = urgency.seconds
 }
 
 fn advice_for(journey: Journey, is_sweeping: Bool) -> Remark {
@@ -81,11 +100,11 @@ fn advice_for(journey: Journey, is_sweeping: Bool) -> Remark {
   ahead = square_at(wader.position + Vector.toward(journey.heading) * 2.0)
   is_facing_upstream = journey.heading.sin() < -0.3
   if is_too_deep(wader.depth()) {
-    Remark { urgency: :warning, text: "She's out of her depth! Make for shallower water." }
+    Remark { topic: :danger, text: "She's out of her depth! Make for shallower water." }
   } else if journey.sliding_speed() >= footing.worrying_slide and not is_facing_upstream {
-    Remark { urgency: :warning, text: "She's sliding! Angle her upstream, toward the bridge." }
+    Remark { topic: :danger, text: "She's sliding! Angle her upstream, toward the bridge." }
   } else if wader.depth() > 0 and not is_sweeping and not wader.soundings.has(ahead) {
-    Remark { urgency: :hint, text: "She hasn't felt the bed ahead. Sweep her trunk." }
+    Remark { topic: :hint, text: "She hasn't felt the bed ahead. Sweep her trunk." }
   } else {
     advice_on_setting_off(journey)
   }
@@ -99,5 +118,5 @@ fn advice_on_setting_off(journey: Journey) -> Remark {
     else => return Remark {}
   }
 
-  Remark { urgency: :hint, text }
+  Remark { topic: :hint, text }
 }

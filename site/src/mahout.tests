@@ -2,6 +2,7 @@ import random
 import test_tabs { BrowserTab, becomes_true, css, wait }
 import ./helpers { hold, on_the_bank, position, readings, walk_blindly_across }
 import ./rules/fixtures { over_made_up_bed }
+import ./rules/frame { Frame }
 import ./rules/journey { Orders }
 import ./rules/riverbed { River }
 import ./rules/village { RiverNumber, Village }
@@ -155,19 +156,6 @@ test "he warns of a slide until she's angled upstream" {
   expect not advice(tab).starts_with("She's sliding")
 }
 
-test "news of a ducking stays up for four seconds, and then gives way to what's to be done" {
-  var journey = over_made_up_bed(:amtola, square => if square.column < 8 { 0 } else { 20 })
-  var mahout = Mahout(), heard = List<Text>()
-  for _ in 0..400 {
-    for event in journey.tick(0.02, Orders { pace: 1.0 }) { mahout.notice(event, journey) }
-    mahout.look_around(0.02, journey, false)
-    heard.push(mahout.remark.text)
-  }
-
-  expect 199 <= heard.count(text => text == "Water over the load! Box 1 is wet.") <= 200
-  expect heard.last() == "She's out of her depth! Make for shallower water."
-}
-
 const no_way_back = "We've no known way back over this channel."
 
 test "he says that there's no way back as she reaches the far bank, and again after a restart" {
@@ -229,18 +217,44 @@ type Ride {
   ticks_warning: Int = 0,
 }
 
+// Plays a frame without the page, and returns what happened in it.
+fn Ride.play(edit self, frame: Frame, orders: Orders) -> List<Event> {
+  var events = List<Event>(), news = List<Remark>()
+  for _ in 0..frame.ticks {
+    for event in @journey.tick(frame.tick_seconds, orders) {
+      events.push(event)
+      if news_of(event, @journey) is some(remark) { news.push(remark) }
+    }
+  }
+
+  known = Survey.of(@journey)
+  ways = best_ways(known)
+  @mahout.speak_for_frame(frame.seconds(), news, @journey, orders.is_sweeping, known, ways)
+  events
+}
+
+// It goes at one tick to a frame.
 fn Ride.run(edit self, seconds: Int, pace: F64) {
   for _ in 0..seconds * 50 {
     if not @journey.is_under_way() { return }
     was_warning = @mahout.remark.text.contains(no_way_back)
-    for event in @journey.tick(0.02, Orders { pace }) { @mahout.notice(event, @journey) }
-    @mahout.look_around(0.02, @journey, false)
-    known = Survey.of(@journey)
-    @mahout.look_back(@journey, known, best_ways(known))
+    _ = @play(Frame(20.0), Orders { pace })
     if not @mahout.remark.text.contains(no_way_back) { continue }
     @ticks_warning += 1
     if not was_warning { @warnings.push(@journey.wader.square.column) }
   }
+}
+
+test "news of a ducking stays up for four seconds, and then gives way to what's to be done" {
+  journey = over_made_up_bed(:amtola, square => if square.column < 8 { 0 } else { 20 })
+  var ride = Ride { journey }, heard = List<Text>()
+  for _ in 0..400 {
+    _ = ride.play(Frame(20.0), Orders { pace: 1.0 })
+    heard.push(ride.mahout.remark.text)
+  }
+
+  expect 199 <= heard.count(text => text == "Water over the load! Box 1 is wet.") <= 200
+  expect heard.last() == "She's out of her depth! Make for shallower water."
 }
 
 // Meghpara's channels are columns 12 to 25, 33 to 45 and 54 to 66 here. They're 0.8 m deep, but for
@@ -307,35 +321,25 @@ data Scene { text: Text, had_accident: Bool, is_warning_due: Bool }
 // A careless way out, at ten frames a second. A warning is due as she first sets foot on the bank
 // beyond a channel that has no known way.
 fn careless_scenes(village: Village, number: RiverNumber) -> List<Scene> {
-  var journey = Journey(River(village, number)), mahout = Mahout(), rng = random.new(number)
+  var ride = Ride { journey: Journey(River(village, number)) }, rng = random.new(number)
   var scenes = List<Scene>(), banks_trodden = Set.of([0]), orders = Orders {}
-  while journey.is_under_way() and scenes.size < 900 {
+  while ride.journey.is_under_way() and scenes.size < 900 {
     if scenes.size % 10 == 0 {
-      turn = 0.6 * (rng.float() - 0.5) - 0.4 * (journey.heading + 0.2)
+      turn = 0.6 * (rng.float() - 0.5) - 0.4 * (ride.journey.heading + 0.2)
       orders = Orders { turn, pace: 1.0, is_sweeping: rng.below(8) == 0 }
     }
 
-    var had_accident = false
-    for _ in 0..5 {
-      for event in journey.tick(0.02, orders) {
-        mahout.notice(event, journey)
-        had_accident = had_accident or event is :soaked | :washed_out
-      }
-    }
-
-    known = Survey.of(journey)
-    ways = best_ways(known)
-    mahout.look_around(0.1, journey, orders.is_sweeping)
-    mahout.look_back(journey, known, ways)
+    had_accident = ride.play(Frame(100.0), orders).any(event => event is :soaked | :washed_out)
+    journey = ride.journey
     bank = if journey.wader.depth() > 0 {
       0
     } else {
-      known.surface.channels_before(journey.wader.position)
+      journey.surface.channels_before(journey.wader.position)
     }
 
-    is_warning_due = not banks_trodden.has(bank) and ways[bank - 1] is none
+    is_warning_due = not banks_trodden.has(bank) and best_ways(Survey.of(journey))[bank - 1] is none
     banks_trodden.add(bank)
-    scenes.push(Scene { text: mahout.remark.text, had_accident, is_warning_due })
+    scenes.push(Scene { text: ride.mahout.remark.text, had_accident, is_warning_due })
   }
 
   scenes
