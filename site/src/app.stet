@@ -63,8 +63,25 @@ fn intercept_key(event: KeyboardEvent) {
   }
 }
 
-// Stet keeps a closed dialog, and each one after it, until the focus goes back to where it was. So
-// the game itself can have the focus, and takes it when no control does.
+// A key that's let go in another window is never reported, so the game waits for the player.
+task keep_focus_and_pause_when_left {
+  loop {
+    await Window.wait_for(["blur"])
+    keep_focus()
+    game.pause()
+  }
+}
+
+// Stet keeps a closed dialog in memory, and each one after it, until the focus goes back to where
+// it was. So the focus has to be somewhere whenever a dialog opens. Page's `tabindex` gives it to
+// the game itself when a control goes or the river is clicked. This does the same when the player
+// tabs out of the page, and has to come before the pause opens.
+fn keep_focus() {
+  if game.screen != :menu and document.active_element?.tag_name == "BODY" {
+    document.element("main.game").focus()
+  }
+}
+
 view Page() {
   <main
     class="game light"

@@ -1,5 +1,4 @@
 // The journey that's being played, and the loop that moves it on.
-import browser
 import router
 import ./controls
 import ./drawing/effects { Effects }
@@ -141,18 +140,4 @@ fn advance(frame: Frame) {
 
 fn tick_journey(frame: Frame, orders: Orders) -> List<Event> {
   @journey.tick(frame.tick_seconds, orders)
-}
-
-// A key that's let go in another window is never reported, so the game waits for the player.
-task pause_when_left {
-  loop {
-    await Window.wait_for(["blur"])
-
-    // Tabbing out of the page leaves the focus nowhere, and a dialog needs somewhere to return it.
-    if @screen != :menu and document.active_element?.tag_name == "BODY" {
-      document.element("main.game").focus()
-    }
-
-    pause()
-  }
 }
