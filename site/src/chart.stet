@@ -4,7 +4,7 @@ import extra/gestures { Motion }
 import extra/zoomable { Zoomable }
 import extra/zoomable/zoom { Extent, Zoom }
 import widgets/dialog { AlertDialog }
-import ./drawing/brush { at }
+import ./drawing/brush { Pen, at }
 import ./drawing/map
 import ./game
 import ./instruments { Channels, Legend }
@@ -49,15 +49,14 @@ pub view Chart() {
     follow(motion)
   }
 
-  task paint {
-    restart on @rise
-
-    await next_draw()
-    pen = document.element("canvas#chart").get_context("2d") else return
-
-    // It's drawn at twice the size that it opens at, which is sharp on any screen.
-    pixels_across = 2.0 * readable_scale * @meters.x
-    map.draw_chart(pen, game.journey, game.known_ways, @rise, pixels_across)
+  // It's drawn at twice the size that it opens at, which is sharp on any screen. That's a lot of
+  // pixels, so it's drawn again only when the switch is moved.
+  fn paint(pen: Pen) {
+    loop {
+      drawn = @rise
+      map.draw_chart(pen, game.journey, game.known_ways, drawn, 2.0 * readable_scale * @meters.x)
+      await until @rise != drawn
+    }
   }
 
   <AlertDialog
@@ -79,7 +78,7 @@ pub view Chart() {
           id="chart"
           role="img"
           aria-label="The depths that she has felt"
-          on.mount={await release_when_closed(element)}
+          on.mount={await brush.paint_while_shown(element, pen => await paint(pen))}
         ></canvas>
       </Zoomable>
     </div>
@@ -90,11 +89,6 @@ pub view Chart() {
       if @rise == 0 { <p>"Depths are at low water."</p> }
     </div>
   </AlertDialog>
-}
-
-fn release_when_closed(canvas: HTMLCanvasElement) {
-  on_exit(() => brush.release(canvas))
-  await until false
 }
 
 fn on_her() -> Zoom {

@@ -1,6 +1,6 @@
 // The two panels that a player reads while she wades: her load, and the map.
 import browser
-import ./drawing/brush
+import ./drawing/brush { Pen }
 import ./drawing/gauge
 import ./drawing/map
 import ./drawing/soundings { Band, flood_mark_color, way_color }
@@ -52,7 +52,7 @@ pub view RiverMap() {
     <canvas
       role="img"
       aria-label="The squares that she has felt"
-      on.mount={await animate_map(element)}
+      on.mount={await brush.paint_while_shown(element, pen => await animate_map(pen))}
     ></canvas>
     <figcaption><Legend rise={game.journey.wader.rise}/></figcaption>
   </figure>
@@ -73,12 +73,10 @@ pub view Legend(rise: Rise) {
   }
 }
 
-fn animate_map(canvas: HTMLCanvasElement) {
-  pen = canvas.get_context("2d") else return
-  on_exit(() => brush.release(canvas))
+fn animate_map(pen: Pen) {
   loop {
     // It's drawn at twice the size that it's shown, which is sharp on any screen.
-    map.draw(pen, game.journey, game.known_ways, 2.0 * F64(max(canvas.client_width, 120)))
+    map.draw(pen, game.journey, game.known_ways, 2.0 * F64(max(pen.canvas.client_width, 120)))
     await sleep(100ms)
   }
 }

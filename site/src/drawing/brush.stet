@@ -112,5 +112,10 @@ pub fn fit(pen: Pen, size: Vector, density: F64) {
   pen.set_transform(density, 0, 0, density, 0, 0)
 }
 
-// Frees a canvas's pixels. Otherwise they last for as long as anything remembers its element.
-pub fn release(canvas: HTMLCanvasElement) { canvas.width = 0 }
+// Runs `paint`, which should loop, for an `on.mount`. When the canvas goes, this frees its pixels.
+// Otherwise they'd last for as long as anything remembers its element.
+pub fn paint_while_shown(canvas: HTMLCanvasElement, paint: fn(Pen)) {
+  pen = canvas.get_context("2d") else return
+  on_exit(() => canvas.width = 0)
+  await paint(pen)
+}
