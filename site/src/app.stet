@@ -7,6 +7,7 @@ import ./game
 import ./hud { Hud }
 import ./menu { Menu }
 import ./pause { PauseDialog }
+import ./pinch { ZoomReset }
 import ./report { HomeReport, VillageReport }
 import ./river_view { RiverView }
 import ./rules/journey { Journey }
@@ -90,6 +91,7 @@ view Page() {
     on.keydown={press_key(event)}
     on.keyup={controls.release_key(event)}
   >
+    <ZoomReset/>
     <RiverView/>
     if game.screen == :menu { <Menu/> } else { <Hud/> }
     if game.screen == :paused { <PauseDialog on.keydown={press_key_in_pause(event)}/> }

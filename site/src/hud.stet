@@ -1,11 +1,15 @@
 // All that lies over the river during a crossing.
+import browser
 import icons { Icon }
 import ./controls
+import ./drawing/clearing { Clearing, Panel }
 import ./game
 import ./instruments { LoadPanel, MapPanel }
 import ./sounds
 import ./words
 
+// `measure_clearing` takes every child of this but the header to stand at the foot of the screen.
+// So anything that belongs at the top has to go in the header.
 pub view Hud() {
   <div class="hud">
     <header>
@@ -41,6 +45,17 @@ pub view Hud() {
     <TrunkButton/>
     <MapPanel/>
   </div>
+}
+
+// The room that the Hud leaves for her, for the camera. It's none in the menu, which has no Hud.
+pub fn measure_clearing() -> Clearing? {
+  header = try document.query_selector(".hud > header")
+  panels = document.query_selector_all(".hud > :not(header)").map(element => {
+    box = element.get_bounding_client_rect()
+    Panel { left: box.left, right: box.right, top: box.top }
+  })
+
+  Clearing { top: header.get_bounding_client_rect().bottom, panels }
 }
 
 view Advice() {

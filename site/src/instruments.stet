@@ -5,10 +5,10 @@ import ./drawing/gauge
 import ./drawing/map
 import ./drawing/soundings { Band, flood_mark_color, way_color }
 import ./game
-import ./river_view { scenery_time }
 import ./rules/depth { Rise, in_meters }
 import ./rules/footing
 import ./rules/load
+import ./scenery_clock { scenery_time }
 import ./words
 
 pub view LoadPanel() {

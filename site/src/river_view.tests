@@ -2,6 +2,7 @@
 // says where things should be.
 import math { pi }
 import test_tabs { BoundingBox, BrowserTab, TestColor, css, wait }
+import ./drawing/clearing { Clearing, Panel }
 import ./drawing/elephant
 import ./drawing/soundings { band_of }
 import ./helpers {
@@ -12,7 +13,7 @@ import ./rules/depth { Depth }
 import ./rules/fixtures { standing_at }
 import ./rules/grid { every_square }
 import ./rules/riverbed { River }
-import ./rules/vector { turn_between }
+import ./rules/vector { Vector, turn_between }
 
 with test_tabs
 
