@@ -143,6 +143,66 @@ body { margin: 0 }
 }
 .trunk.sweeping { background: #f2b937 }
 
+/* The instruments have five layouts, and each window has just one.
+
+   Layout   Window, in pixels                     At the foot of the screen
+   Full     over 940 wide and over 520 high       Her load, the trunk's button and the map.
+   Compact  any other that's over 759 wide        The same row, smaller, and with no legend.
+   Bare     up to 759 wide and up to 420 high     Her readings, the map and the button.
+   Squat    640 to 759 wide and 421 to 520 high   That row, with the side view above the readings.
+   Stacked  any other that's up to 759 wide       The map and the button, in a row above her load. */
+
+/* The rules above give Full. This is Compact, whose sizes the three narrow layouts use too. */
+@media (width <= 940px), (height <= 520px) {
+  .hud { gap: 8px; padding: 8px }
+  .hud .panel { padding: 6px }
+  .hud .errand { padding: 5px 12px }
+  .errand h1 { font-size: 17px }
+  .advice { min-height: 52px }
+  .advice p { padding: 6px 14px; font-size: 14px }
+  .load { gap: 8px }
+  .load canvas { width: 150px }
+  .load dl { grid-template-columns: auto auto; align-content: space-around; gap: 0 8px }
+  .load dd { font-size: 15px; white-space: nowrap }
+  .chart .river-map { width: clamp(130px, var(--meters-across) * 2.6px, 28vw) }
+  .chart .legend { display: none }
+  .chart figcaption { margin: 0 }
+  .trunk { width: 170px }
+}
+
+@media (width <= 759px) {
+  .chart { justify-self: start }
+  .chart .river-map { width: clamp(120px, var(--meters-across) * 2.6px, 100vw - 208px) }
+  .load { justify-self: stretch; max-width: 420px }
+  .load dl { flex: 1 }
+
+  /* Bare, which has no side view */
+  @media (height <= 420px) {
+    .hud { grid-template: "bar bar bar" 1fr "load chart trunk" auto / auto 1fr auto }
+    .load { flex-direction: column }
+    .load canvas { display: none }
+  }
+
+  /* Squat */
+  @media (width >= 640px) and (420px < height <= 520px) {
+    .hud { grid-template: "bar bar bar" 1fr "load chart trunk" auto / auto 1fr auto }
+    .load { flex-direction: column }
+    .load canvas { width: 130px }
+  }
+
+  /* Stacked */
+  @media (height > 520px), (width < 640px) and (height > 420px) {
+    .hud { grid-template: "bar bar" 1fr "chart trunk" auto "load load" auto / 1fr auto }
+  }
+}
+
+/* Whatever the layout, a short window that's wide enough has the mahout's words between the clock
+   and Mute, and not in a row below them. */
+@media (width >= 560px) and (height <= 520px) {
+  .hud > header { grid-template-columns: max-content 1fr auto auto }
+  .advice { grid-area: auto }
+}
+
 /* The first screen */
 .menu {
   position: absolute;
@@ -361,31 +421,8 @@ dialog.full-chart {
   font-size: 12px;
 }
 
-/* On a small screen the instruments shrink, to leave the river in view. */
-@media (max-width: 940px), (max-height: 520px) {
-  .hud { gap: 8px; padding: 8px }
-  .hud .panel { padding: 6px }
-  .hud .errand { padding: 5px 12px }
-  .errand h1 { font-size: 17px }
-  .advice { min-height: 52px }
-  .advice p { padding: 6px 14px; font-size: 14px }
-  .load { gap: 8px }
-  .load canvas { width: 150px }
-  .load dl { grid-template-columns: auto auto; align-content: space-around; gap: 0 8px }
-  .load dd { font-size: 15px; white-space: nowrap }
-  .chart .river-map { width: clamp(130px, var(--meters-across) * 2.6px, 28vw) }
-  .chart .legend { display: none }
-  .chart figcaption { margin: 0 }
-  .trunk { width: 170px }
-}
-
+/* The menu, the pause and the reports on a small screen */
 @media (max-width: 759px) {
-  .hud { grid-template: "bar bar" 1fr "chart trunk" auto "load load" auto / 1fr auto }
-  .chart { justify-self: start }
-  .chart .river-map { width: clamp(120px, var(--meters-across) * 2.6px, 100vw - 208px) }
-  .load { justify-self: stretch; max-width: 420px }
-  .load dl { flex: 1 }
-
   .menu { inset: auto 8px 8px; translate: none; width: auto }
 
   .sheet h2 { font-size: 24px }
@@ -416,23 +453,6 @@ dialog.full-chart {
   .boxes b { font-size: 20px }
   .forecast { padding: 6px 12px; font-size: 14px }
   .goals svg { width: 26px; height: 26px }
-}
-
-/* A short screen has no height to spare for a second row, of instruments or in the header. */
-@media (max-width: 759px) and (max-height: 420px),
-  (min-width: 640px) and (max-width: 759px) and (max-height: 520px) {
-  .hud { grid-template: "bar bar bar" 1fr "load chart trunk" auto / auto 1fr auto }
-  .load { flex-direction: column }
-  .load canvas { width: 130px }
-}
-
-@media (max-width: 759px) and (max-height: 420px) {
-  .load canvas { display: none }
-}
-
-@media (min-width: 560px) and (max-height: 520px) {
-  .hud > header { grid-template-columns: max-content 1fr auto auto }
-  .advice { grid-area: auto }
 }
 
 @media (hover: none) {
