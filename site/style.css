@@ -25,7 +25,7 @@ body { margin: 0 }
   position: absolute;
   inset: 0;
   display: grid;
-  grid-template: "bar bar bar" 1fr "load trunk chart" auto / 1fr auto 1fr;
+  grid-template: "bar bar bar" 1fr "load trunk map" auto / 1fr auto 1fr;
   gap: 12px;
   padding: 14px;
   pointer-events: none;
@@ -49,8 +49,8 @@ body { margin: 0 }
 }
 .load .alarm dd { color: var(--alarm) }
 
-.chart { grid-area: chart; place-self: end }
-.chart .river-map { width: clamp(232px, var(--meters-across) * 4.4px, 33vw) }
+.corner-map { grid-area: map; place-self: end }
+.corner-map .river-map { width: clamp(232px, var(--meters-across) * 4.4px, 33vw) }
 
 .river-map { margin: 0 }
 .river-map canvas { display: block; width: 100%; border-radius: 8px }
@@ -164,35 +164,35 @@ body { margin: 0 }
   .load canvas { width: 150px }
   .load dl { grid-template-columns: auto auto; align-content: space-around; gap: 0 8px }
   .load dd { font-size: 15px; white-space: nowrap }
-  .chart .river-map { width: clamp(130px, var(--meters-across) * 2.6px, 28vw) }
-  .chart .legend { display: none }
-  .chart figcaption { margin: 0 }
+  .corner-map .river-map { width: clamp(130px, var(--meters-across) * 2.6px, 28vw) }
+  .corner-map .legend { display: none }
+  .corner-map figcaption { margin: 0 }
   .trunk { width: 170px }
 }
 
 @media (width <= 759px) {
-  .chart { justify-self: start }
-  .chart .river-map { width: clamp(120px, var(--meters-across) * 2.6px, 100vw - 208px) }
+  .corner-map { justify-self: start }
+  .corner-map .river-map { width: clamp(120px, var(--meters-across) * 2.6px, 100vw - 208px) }
   .load { justify-self: stretch; max-width: 420px }
   .load dl { flex: 1 }
 
   /* Bare, which has no side view */
   @media (height <= 420px) {
-    .hud { grid-template: "bar bar bar" 1fr "load chart trunk" auto / auto 1fr auto }
+    .hud { grid-template: "bar bar bar" 1fr "load map trunk" auto / auto 1fr auto }
     .load { flex-direction: column }
     .load canvas { display: none }
   }
 
   /* Squat */
   @media (width >= 640px) and (420px < height <= 520px) {
-    .hud { grid-template: "bar bar bar" 1fr "load chart trunk" auto / auto 1fr auto }
+    .hud { grid-template: "bar bar bar" 1fr "load map trunk" auto / auto 1fr auto }
     .load { flex-direction: column }
     .load canvas { width: 130px }
   }
 
   /* Stacked */
   @media (height > 520px), (width < 640px) and (height > 420px) {
-    .hud { grid-template: "bar bar" 1fr "chart trunk" auto "load load" auto / 1fr auto }
+    .hud { grid-template: "bar bar" 1fr "map trunk" auto "load load" auto / 1fr auto }
   }
 }
 
@@ -384,7 +384,7 @@ dialog.sheet::backdrop { background: rgb(30 20 10 / 0.35); backdrop-filter: none
 :is(.goals, .stars) .earned svg { color: #b57d0c; fill: #f2b937 }
 
 /* The chart */
-dialog.full-chart {
+dialog.chart {
   display: grid;
   grid-template: auto minmax(0, 1fr) auto / minmax(0, 1fr);
   inset: 0;
@@ -399,12 +399,12 @@ dialog.full-chart {
   background: var(--paper);
   color: var(--ink);
 }
-.full-chart > * { margin: 0 }
-.full-chart > header { display: flex; align-items: center; gap: 8px; padding: 6px 10px }
-.full-chart h2 { margin: 0 auto 0 0; font: 700 22px / 1.15 var(--font-heading); color: #a63a22 }
-.full-chart .frame { border-block: 1px solid #d3bd8a }
-.full-chart .frame button { background: var(--paper); box-shadow: var(--lift) }
-.full-chart .notes {
+.chart > * { margin: 0 }
+.chart > header { display: flex; align-items: center; gap: 8px; padding: 6px 10px }
+.chart h2 { margin: 0 auto 0 0; font: 700 22px / 1.15 var(--font-heading); color: #a63a22 }
+.chart .frame { border-block: 1px solid #d3bd8a }
+.chart .frame button { background: var(--paper); box-shadow: var(--lift) }
+.chart .notes {
   display: grid;
   gap: 2px;
   padding: 5px 10px;
@@ -412,8 +412,8 @@ dialog.full-chart {
   line-height: 1.35;
   text-align: center;
 }
-.full-chart .notes p { margin: 0 }
-.full-chart .channels {
+.chart .notes p { margin: 0 }
+.chart .channels {
   display: flex;
   flex-wrap: wrap;
   justify-content: center;

@@ -47,13 +47,13 @@ with Tab("?village=meghpara&river=12", 1280, 800) as tab:
     before = megabytes(tab)
 
     for _ in range(3):
-        press(tab, "c", "#chart")
+        press(tab, "c", ".chart canvas")
         press(tab, "Escape", "[aria-label=Paused]")
     expect_given_back(tab, before, "Three looks from the pause")
 
     press(tab, "Escape", "main:not(:has(dialog))")
     for _ in range(5):
-        press(tab, "c", "#chart")
+        press(tab, "c", ".chart canvas")
         press(tab, "Escape", "[aria-label=Paused]")
         press(tab, "Escape", "main:not(:has(dialog))")
     expect_given_back(tab, before, "Five more from the river")

@@ -9,6 +9,7 @@ from support.chromium import Tab, becomes_true
 RIVER = "?village=amtola&river=106"
 CONTROLS = ["[role=timer]", "[aria-label=Mute]", "[aria-label=Pause]"]
 CROSSING = "main:not(:has(dialog)) .hud"
+CHART = ".chart canvas"
 PRIMARY = ":is(dialog, .menu) .primary"
 
 
@@ -82,10 +83,10 @@ with Tab(RIVER, 360, 640, has_touch=True, is_phone=True) as tab:
 
     # The chart zooms by itself, and leaves the page alone. Its notes are part of the page.
     tab.press("c")
-    tab.wait_for("#chart")
-    left, _, right, _ = place_of(tab, "#chart")
+    tab.wait_for(CHART)
+    left, _, right, _ = place_of(tab, CHART)
     move_fingers(tab, ".frame", 50, 110)
-    assert place_of(tab, "#chart")[2] - place_of(tab, "#chart")[0] > 1.5 * (right - left)
+    assert place_of(tab, CHART)[2] - place_of(tab, CHART)[0] > 1.5 * (right - left)
     assert zoom(tab) == 1
     spread(tab, ".notes")
     tap(tab, PRIMARY, "[aria-label=Paused]")

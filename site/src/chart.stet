@@ -60,7 +60,7 @@ pub view Chart() {
   }
 
   <AlertDialog
-    class="full-chart"
+    class="chart"
     aria-label="Chart"
     on.close={game.close_chart()}
     on.keydown={press_key(event)}
@@ -75,7 +75,6 @@ pub view Chart() {
     <div class="frame" on.mount={ResizeObserver(_ => fit(element)).observe(element)}>
       <Zoomable label="The river" fills zoom={edit @view_from} most={@most_zoom}>
         <canvas
-          id="chart"
           role="img"
           aria-label="The depths that she has felt"
           on.mount={await brush.paint_while_shown(element, pen => await paint(pen))}

@@ -17,10 +17,10 @@ fn open_from_pause(tab: BrowserTab) {
 }
 
 fn chosen_height(tab: BrowserTab) -> List<Text> { tab.texts(css("dialog [aria-pressed=true]")) }
-fn channels(tab: BrowserTab) -> List<Text> { tab.texts(css(".full-chart .channels li")) }
+fn channels(tab: BrowserTab) -> List<Text> { tab.texts(css(".chart .channels li")) }
 
 fn chart_color(tab: BrowserTab, column: Int, row: Int, x: F64, y: F64) -> Text {
-  map_color(tab, column, row, map: "#chart", offset: at(x, y))
+  map_color(tab, column, row, map: ".chart canvas", offset: at(x, y))
 }
 
 // The color just under a square's number, which is unsounded if it has no number.
@@ -31,7 +31,7 @@ fn patch_color(tab: BrowserTab, column: Int, row: Int) -> Text {
 // The colors and the marks of row 9, from column 13 to 16.
 fn row_nine(tab: BrowserTab) -> List<Text> {
   [13, 14, 15, 16].map(column => {
-    is_marked = map_color(tab, column, 9, map: "#chart", offset: marked_corner) == flood_mark
+    is_marked = map_color(tab, column, 9, map: ".chart canvas", offset: marked_corner) == flood_mark
     patch_color(tab, column, 9) + if is_marked { " marked" } else { "" }
   })
 }
@@ -53,12 +53,12 @@ test "the switch changes the chart's colors and nothing else, and shows no unfel
   open_from_pause(tab)
   at_low_water: List<Text> = [unsounded, "#7ccbdc", "#2a6fb5 marked", "#9c1f33"]
   expect chosen_height(tab) == ["Low water"] and row_nine(tab) == at_low_water
-  place = tab.bounding_box(css("#chart"))
+  place = tab.bounding_box(css(".chart canvas"))
   tab.click("In flood")
   wait(500ms)
   expect row_nine(tab) == [unsounded, "#2a6fb5", "#9c1f33 marked", "#9c1f33"]
   expect chosen_height(tab) == ["In flood"] and tab.is_visible("Depths include the 0.3 m rise.")
-  expect tab.bounding_box(css("#chart")) == place and map_color(tab, 14, 9) == "#7ccbdc"
+  expect tab.bounding_box(css(".chart canvas")) == place and map_color(tab, 14, 9) == "#7ccbdc"
 
   tab.click("Close")
   expect tab.is_visible("Paused") and map_color(tab, 14, 9, map: "dialog canvas") == "#7ccbdc"
@@ -91,7 +91,7 @@ test "at the village it opens in flood, has every felt depth, and goes back to t
   }
 
   tab.press("escape")
-  expect tab.is_visible("Arrived at Amtola") and tab.count(css("#chart")) == 0
+  expect tab.is_visible("Arrived at Amtola") and tab.count(css(".chart canvas")) == 0
   tab.click("Open the chart")
   expect chosen_height(tab) == ["In flood"]
   tab.click("Close")
@@ -112,22 +112,22 @@ test "a way that she sounds on the way home is charted, until the crossing is re
   wait(1s)
   shadow.start_home()
   pilot_by_keys_until(tab, edit shadow, it => it.wader.position.x < 14.0)
-  expect has_line(tab, ".chart canvas")
+  expect has_line(tab, ".corner-map canvas")
   open_from_pause(tab)
   expect channels(tab) == ["Channel 1: a known way, 1.7 m at its deepest in flood."]
-  expect has_line(tab, "#chart") and patch_color(tab, 15, 16) == "#2a6fb5"
+  expect has_line(tab, ".chart canvas") and patch_color(tab, 15, 16) == "#2a6fb5"
   expect not tab.is_visible("In flood") and not tab.is_visible("Low water")
 
   tab.press("escape")
   tab.click("Restart this crossing")
   open_from_pause(tab)
   expect channels(tab) == ["Channel 1: no known way."]
-  expect not has_line(tab, "#chart") and not has_line(tab, ".chart canvas")
+  expect not has_line(tab, ".chart canvas") and not has_line(tab, ".corner-map canvas")
 }
 
 // The part of Meghpara's river that's in the chart's frame, in meters. The map has 106 of its 118.
 fn in_frame(tab: BrowserTab) -> BoundingBox {
-  (frame, picture) = (tab.bounding_box(css(".frame")), tab.bounding_box(css("#chart")))
+  (frame, picture) = (tab.bounding_box(css(".frame")), tab.bounding_box(css(".chart canvas")))
   scale = picture.width / 106.0
   BoundingBox {
     x: 6.0 + (frame.x - picture.x) / scale,
@@ -199,10 +199,10 @@ test "an arrow moves the chart by the same step, wherever the focus is" {
   tab = on_the_bank("/?village=meghpara")
   open_from_pause(tab)
   for target in ["Close", "Low water", "Zoom in", css(".zoomable-frame")] {
-    before = tab.bounding_box(css("#chart")).x
+    before = tab.bounding_box(css(".chart canvas")).x
     tab.press_in(target, "right")
     wait(500ms)
-    expect (before - tab.bounding_box(css("#chart")).x).is_near(90.0, 1.0)
+    expect (before - tab.bounding_box(css(".chart canvas")).x).is_near(90.0, 1.0)
   }
 }
 
@@ -240,11 +240,11 @@ test "a look at the chart while she's sliding leaves the journey just as a pause
     wait(1s)
     expect chosen_height(tab) == ["Low water"]
     tab.click("In flood")
-    opened = tab.bounding_box(css("#chart"))
+    opened = tab.bounding_box(css(".chart canvas"))
     tab.press("left")
     tab.press("down")
     wait(10s)
-    moved = tab.bounding_box(css("#chart"))
+    moved = tab.bounding_box(css(".chart canvas"))
     expect moved.x > opened.x and moved.y < opened.y
     tab.press("escape")
   })

@@ -51,7 +51,7 @@ pub fn map_color(
   tab: BrowserTab,
   column: Int,
   row: Int,
-  map: Str = ".chart canvas",
+  map: Str = ".corner-map canvas",
   offset: Vector = Vector {},
 ) -> Text {
   scale = tab.bounding_box(css(map)).width / 44.0

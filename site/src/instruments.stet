@@ -44,7 +44,7 @@ fn animate_gauge(canvas: HTMLCanvasElement) {
 }
 
 pub view MapPanel() {
-  <section class="panel chart" aria-label="Her map"><RiverMap/></section>
+  <section class="panel corner-map" aria-label="Her map"><RiverMap/></section>
 }
 
 pub view RiverMap() {

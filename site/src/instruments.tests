@@ -96,13 +96,13 @@ test "every map marks a felt square that the flood will drown, until she starts 
   tab.press("space")
   wait(3s)
   tab.press("space")
-  expect marks_on(tab, ".chart canvas") == [false, true, false, false]
+  expect marks_on(tab, ".corner-map canvas") == [false, true, false, false]
   expect map_color(tab, 16, 12) == "#2a6fb5" and tab.is_visible("Drowns in flood")
   tab.press("escape")
   expect marks_on(tab, "dialog canvas") == [false, true, false, false]
   tab.click("Restart this crossing")
   wait(1s)
-  expect marks_on(tab, ".chart canvas") == [false, false, false, false]
+  expect marks_on(tab, ".corner-map canvas") == [false, false, false, false]
 
   // The pilot feels all four.
   var shadow = Journey(River(:amtola, 12))
@@ -110,7 +110,7 @@ test "every map marks a felt square that the flood will drown, until she starts 
   expect marks_on(tab, "dialog canvas") == [false, true, false, true]
   tab.click("Start for home")
   wait(1s)
-  expect marks_on(tab, ".chart canvas") == [false, false, false, false]
+  expect marks_on(tab, ".corner-map canvas") == [false, false, false, false]
   expect not tab.is_visible("Drowns in flood")
 }
 
@@ -126,9 +126,9 @@ test "a way is on every map as soon as it's known, and goes with its soundings" 
   tab.resize(1000, 800)
   tab.key_down("up")
   expect becomes_true(30s, () => position(tab)[0] >= 37)
-  expect lines_on(tab, ".chart canvas") == [false, false, false]
+  expect lines_on(tab, ".corner-map canvas") == [false, false, false]
   expect becomes_true(5s, () => position(tab)[0] >= 41)
-  expect lines_on(tab, ".chart canvas") == [false, true, false]
+  expect lines_on(tab, ".corner-map canvas") == [false, true, false]
   tab.press("escape")
   tab.key_up("up")
   expect lines_on(tab, "dialog canvas") == [false, true, false]
@@ -137,5 +137,5 @@ test "a way is on every map as soon as it's known, and goes with its soundings" 
   expect lines_on(tab, "dialog canvas") == [false, true, false]
   tab.click("Restart this crossing")
   wait(1s)
-  expect lines_on(tab, ".chart canvas") == [false, false, false]
+  expect lines_on(tab, ".corner-map canvas") == [false, false, false]
 }
