@@ -7,7 +7,7 @@ import widgets/dialog { AlertDialog }
 import ./drawing/brush { Pen, at }
 import ./drawing/map
 import ./game
-import ./instruments { Channels, Legend }
+import ./map_views { Channels, Legend }
 import ./rules/depth { Rise }
 import ./rules/grid { reach_meters }
 

@@ -1,7 +1,7 @@
 // The first screen, where the player chooses a village and a river.
 import icons { Icon }
 import ./game
-import ./pause { Keys }
+import ./keys { Keys }
 import ./records
 import ./rules/depth { in_meters }
 import ./rules/stars { Star }

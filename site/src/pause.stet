@@ -1,7 +1,7 @@
 import widgets/dialog { Dialog }
-import widgets/shortcuts { KeyCaps }
 import ./game
-import ./instruments { RiverMap }
+import ./keys { Keys }
+import ./map_views { RiverMap }
 import ./words
 
 pub view PauseDialog(...dialog) {
@@ -23,16 +23,4 @@ pub view PauseDialog(...dialog) {
       </footer>
     </div>
   </Dialog>
-}
-
-pub view Keys() {
-  <div class="keys">
-    <ul>
-      <li><KeyCaps keys="up"/><KeyCaps keys="down"/>"walk"</li>
-      <li><KeyCaps keys="left"/><KeyCaps keys="right"/>"turn"</li>
-      <li><KeyCaps keys="space"/>"lower or lift her trunk"</li>
-      <li><KeyCaps keys="c"/>"open the chart"</li>
-    </ul>
-    <p>"To lead her by mouse or finger, press and hold where she should go."</p>
-  </div>
 }

@@ -2,7 +2,7 @@
 import icons { Icon }
 import widgets/dialog { AlertDialog }
 import ./game
-import ./instruments { Channels, RiverMap }
+import ./map_views { Channels, RiverMap }
 import ./rules/depth { in_meters }
 import ./rules/load { BallotBox, Lashing }
 import ./rules/stars { Star }

@@ -1,9 +1,13 @@
-// What the pictures remember from one frame to the next. None of it affects the rules.
+// What the pictures remember from one frame to the next, and the flash and the ripples that are
+// drawn from it. None of it affects the rules.
+import browser
 import ../rules/grid { Square }
 import ../rules/journey { Event, Journey }
 import ../rules/vector { Vector }
+import ./brush { Pen }
+import ./soundings { side }
 
-pub const ripple_seconds = 1.1
+const ripple_seconds = 1.1
 const balk_seconds = 1.2
 
 pub data Ripple { center: Vector, size: F64, age: F64 = 0.0 }
@@ -35,5 +39,22 @@ pub fn Effects.show(edit self, event: Event, journey: Journey) {
     :refused(square) if @balk is none => @balk = Balk { square }
     :soaked => @ripples.push(Ripple { center: journey.wader.position, size: 4.0 })
     else => return
+  }
+}
+
+// The flash on a square that she has refused, and the ripples.
+pub fn Effects.draw(self, pen: Pen) {
+  // The only numbers on the water are her soundings.
+  claim brush.label never called
+
+  if @balk is some(balk) {
+    flash = 0.6 * (balk.age * 8.0).sin().abs()
+    brush.slab(pen, balk.square.center(), side, side, "rgb(255 120 100 / {flash})", corner: 0.28)
+  }
+
+  for ripple in @ripples {
+    spread = ripple.age / ripple_seconds
+    color = "rgb(255 250 235 / {0.8 * (1.0 - spread)})"
+    brush.ring(pen, ripple.center, ripple.size * (0.2 + spread), 0.07 * ripple.size, color)
   }
 }

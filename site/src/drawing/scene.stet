@@ -22,7 +22,8 @@ pub fn draw(pen: Pen, journey: Journey, ways: [Way?], effects: Effects, camera: 
   water.draw(pen, journey.surface, flooded_meters(journey.wader.rise), camera, time)
   bridge.draw(pen, journey.surface, camera)
   settlements.draw(pen, journey, camera, time)
-  soundings.draw(pen, journey, ways, effects, camera)
+  soundings.draw_on_water(pen, journey, ways, camera)
+  effects.draw(pen)
   elephant.draw(pen, journey, effects, time)
   land.draw_trees(pen, journey.surface, camera, time)
   weather.draw(pen, journey, camera, time)

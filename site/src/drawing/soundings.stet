@@ -1,4 +1,5 @@
-// The depths that she has felt, written on the water.
+// How her soundings look, on the water and on the maps: the tiles, their numbers, the flood marks
+// and the lines of the known ways.
 import browser
 import ../rules/depth { Depth, Rise, in_meters, is_too_deep }
 import ../rules/flood
@@ -10,7 +11,6 @@ import ../rules/wader { Wader }
 import ../rules/ways { Way }
 import ./brush { Pen, at }
 import ./camera { Camera }
-import ./effects { Effects, ripple_seconds }
 
 // The side of the tile that marks a square, in meters.
 pub const side = square_meters - 0.1
@@ -65,7 +65,7 @@ pub spec fn is_true_number(wader: Wader, rise: Rise, center: Vector, text: Str) 
   }
 }
 
-pub fn draw(pen: Pen, journey: Journey, ways: [Way?], effects: Effects, camera: Camera) {
+pub fn draw_on_water(pen: Pen, journey: Journey, ways: [Way?], camera: Camera) {
   // The numbers on the water are those of today's river.
   claim before brush.label(_, text, center, _, _) {
     is_true_number(journey.wader, journey.wader.rise, center, text)
@@ -74,16 +74,6 @@ pub fn draw(pen: Pen, journey: Journey, ways: [Way?], effects: Effects, camera: 
   draw_depths(pen, journey.wader, camera)
   draw_flood_marks(pen, journey, 0.7, center => camera.sees(center, 1.0))
   if journey.stage is :homeward | :home { draw_ways_home(pen, journey.wader, ways) }
-  if effects.balk is some(balk) {
-    flash = 0.6 * (balk.age * 8.0).sin().abs()
-    brush.slab(pen, balk.square.center(), side, side, "rgb(255 120 100 / {flash})", corner: 0.28)
-  }
-
-  for ripple in effects.ripples {
-    spread = ripple.age / ripple_seconds
-    color = "rgb(255 250 235 / {0.8 * (1.0 - spread)})"
-    brush.ring(pen, ripple.center, ripple.size * (0.2 + spread), 0.07 * ripple.size, color)
-  }
 }
 
 fn draw_depths(pen: Pen, wader: Wader, camera: Camera) {
