@@ -1,7 +1,7 @@
 // What her soundings say about the river that she'll meet on the way home.
 import ./depth { is_too_deep }
 import ./grid { Square }
-import ./journey { Journey }
+import ./journey { Journey, homeward }
 import ./load { Lashing }
 
 // Whether a square has a flood mark.
@@ -23,11 +23,4 @@ pub proof fn no_refusal_is_a_surprise(at_village: Journey, lashing: Lashing, squ
   claim drowns(at_village, square)
     == (homeward(at_village, lashing).wader.knows_too_deep(square)
       and not at_village.wader.knows_too_deep(square))
-}
-
-// The journey once she has turned for home. Anywhere but at the village, that changes nothing.
-pub spec fn homeward(journey: Journey, lashing: Lashing) -> Journey {
-  var turned = journey
-  turned.start_home(lashing: lashing)
-  turned
 }

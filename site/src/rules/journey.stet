@@ -131,6 +131,13 @@ pub fn Journey.start_home(edit self, lashing: Lashing = :usual) {
   @heading = pi
 }
 
+// The journey once she has turned for home. Anywhere but at the village, that changes nothing.
+pub spec fn homeward(journey: Journey, lashing: Lashing) -> Journey {
+  var turned = journey
+  turned.start_home(lashing: lashing)
+  turned
+}
+
 pub fn Journey.tick(edit self, seconds: F64, orders: Orders) -> List<Event> {
   proved require 0.0 <= seconds <= longest_tick
   claim keeps_faith(old @wader, @wader)

@@ -1,4 +1,8 @@
 // The ballot boxes on her back.
+//
+// A watermark is how far up the load the water has come, as the depth that would reach there with
+// the boxes at their usual heights. So once they're lashed higher, 2.0 m of water leaves one of
+// 1.8 m. `Journey.watermark` works it out.
 import ./depth { Depth, is_too_deep, wading_limit }
 
 pub const box_count = 6
@@ -24,25 +28,25 @@ pub fn height_of(number: BoxNumber, lashing: Lashing) -> Depth {
   wading_limit + lashing.lift + stagger * (number - 1)
 }
 
-// Each box is listed once, in order, and is wet just if the water came above its usual bottom.
-pub spec fn is_report_of(boxes: [BallotBox], deepest: Depth) -> Bool {
+// Each box is listed once, in order, and is wet just if the watermark is above its usual bottom.
+pub spec fn is_report_of(boxes: [BallotBox], watermark: Depth) -> Bool {
   boxes.size == box_count
     and (every i in 0..box_count { boxes[i].number == i + 1 })
     and every box in boxes {
-      (box.condition == :wet) == (deepest > height_of(box.number, :usual))
+      (box.condition == :wet) == (watermark > height_of(box.number, :usual))
     }
 }
 
-// The state of every box, if she has been in water this deep with them at their usual heights.
-pub fn inspect(deepest: Depth) -> List<BallotBox> {
-  claim is_report_of(result, deepest)
+// The state of every box.
+pub fn inspect(watermark: Depth) -> List<BallotBox> {
+  claim is_report_of(result, watermark)
 
   // Water that she'd agree to step into harms no box, and she's right to fear the rest.
-  claim (every box in result { box.condition == :dry }) == not is_too_deep(deepest)
+  claim (every box in result { box.condition == :dry }) == not is_too_deep(watermark)
 
   List.filled_by(box_count, index => {
     number = index + 1
-    BallotBox { number, condition: if deepest > height_of(number, :usual) { :wet } else { :dry } }
+    BallotBox { number, condition: if watermark > height_of(number, :usual) { :wet } else { :dry } }
   })
 }
 
@@ -50,11 +54,13 @@ pub fn wet_numbers(boxes: [BallotBox]) -> List<Int> {
   boxes.filter(box => box.condition == :wet).map(box => Int(box.number))
 }
 
-pub fn wet_count(deepest: Depth) -> Int {
+pub fn wet_count(watermark: Depth) -> Int {
   claim 0 <= result <= box_count
-  claim every number: BoxNumber { (number <= result) == (deepest > height_of(number, :usual)) }
+  claim every number: BoxNumber {
+    (number <= result) == (watermark > height_of(number, :usual))
+  }
 
-  wet_numbers(inspect(deepest)).size
+  wet_numbers(inspect(watermark)).size
 }
 
 expect wet_numbers(inspect(18)) == []

@@ -1,9 +1,8 @@
 // All that's known of a river, which is its shores and the squares that she has felt. The ways are
 // worked out from this, so they can't give the bed away.
 import ./depth { Depth, depth_over, is_too_deep }
-import ./flood { homeward }
 import ./grid { Square }
-import ./journey { Journey }
+import ./journey { Journey, homeward }
 import ./load { Lashing }
 import ./surface { Surface }
 import ./wader { Soundings }

@@ -1,8 +1,7 @@
 // Two journeys that differ only in their lashing and their clocks stay in step. None of this is
 // ever run.
-import ./flood { homeward }
 import ./frame { longest_tick }
-import ./journey { Journey, Orders }
+import ./journey { Journey, Orders, homeward }
 import ./load { BoxNumber }
 
 // She's in the same place, moving the same way, with the same map.
