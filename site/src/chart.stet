@@ -67,7 +67,7 @@ pub view Chart() {
   >
     <header>
       <h2>"Chart"</h2>
-      if game.journey.stage is :outward | :at_village {
+      if not game.journey.has_started_home() {
         <FloodSwitch is_in_flood={edit @is_in_flood}/>
       }
       <button type="button" class="primary" autofocus on.click={game.close_chart()}>"Close"</button>

@@ -31,7 +31,7 @@ pub view Legend(rise: Rise) {
     for band in Band.all {
       <li><i style.background-color={band.color}></i>{band.meaning}</li>
     }
-    if game.journey.stage is :outward | :at_village {
+    if not game.journey.has_started_home() {
       <li><i class="flood-mark" style.color={flood_mark_color}></i>"Drowns in flood"</li>
     }
     <li><i class="way" style.color={way_color}></i>"Known way"</li>

@@ -6,7 +6,7 @@ import ./rules/ways { Way }
 
 pub fn errand(journey: Journey) -> Text {
   village = journey.surface.village.title
-  if journey.stage is :outward | :at_village { "Out to {village}" } else { "Home from {village}" }
+  if journey.has_started_home() { "Home from {village}" } else { "Out to {village}" }
 }
 
 pub fn clock(seconds: F64) -> Text {

@@ -8,7 +8,7 @@ import ./brush { Pen }
 import ./soundings { side }
 
 const ripple_seconds = 1.1
-const balk_seconds = 1.2
+pub const balk_seconds = 1.2
 
 pub data Ripple { center: Vector, size: F64, age: F64 = 0.0 }
 pub data Balk { square: Square, age: F64 = 0.0 }

@@ -4,7 +4,7 @@ import ../rules/journey { Journey }
 import ../rules/load { BallotBox }
 import ../rules/vector { Vector }
 import ./brush { Pen, at, blend }
-import ./effects { Effects }
+import ./effects { Effects, balk_seconds }
 
 pub const hide = "#7c7a82"
 pub const hide_light = "#93919a"
@@ -34,7 +34,7 @@ pub fn draw(pen: Pen, journey: Journey, effects: Effects, time: F64) {
   brush.oval(pen, middle + at(0.2, 0.35), 2.0, 1.15, "rgb(30 20 10 / 0.25)", tilt: heading)
   if depth > 0.15 { draw_wash(pen, middle, heading, min(depth, 1.0), time) }
   shake = if effects.balk is some(balk) {
-    0.3 * (balk.age * 16.0).sin() * (1.2 - balk.age)
+    0.3 * (balk.age * 16.0).sin() * (balk_seconds - balk.age)
   } else {
     0.0
   }

@@ -73,7 +73,7 @@ pub fn draw_on_water(pen: Pen, journey: Journey, ways: [Way?], camera: Camera) {
 
   draw_depths(pen, journey.wader, camera)
   draw_flood_marks(pen, journey, 0.7, center => camera.sees(center, 1.0))
-  if journey.stage is :homeward | :home { draw_ways_home(pen, journey.wader, ways) }
+  if journey.has_started_home() { draw_ways_home(pen, journey.wader, ways) }
 }
 
 fn draw_depths(pen: Pen, wader: Wader, camera: Camera) {

@@ -6,7 +6,7 @@ import ./camera { Camera }
 
 pub fn draw(pen: Pen, journey: Journey, camera: Camera, time: F64) {
   day_gone = journey.seconds / F64(journey.surface.village.daylight)
-  if journey.wader.rise > 0 {
+  if journey.has_started_home() {
     tint(pen, camera, "rgb(45 65 90 / 0.16)")
     draw_rain(pen, camera, time)
   }

@@ -10,7 +10,7 @@ import ./riverbed { River }
 import ./surface { Surface, landing_meters }
 import ./trunk { Trunk }
 import ./vector { Vector }
-import ./wader { Wader, adds_just }
+import ./wader { Step, Wader, adds_just }
 
 pub const washout_seconds = 15
 
@@ -87,6 +87,13 @@ pub fn Journey.is_under_way(self) -> Bool { @stage is :outward | :homeward }
 pub fn Journey.boxes(self) -> List<BallotBox> { load.inspect(@watermark()) }
 pub fn Journey.trunk_tip(self) -> Vector { @wader.position + @trunk.tip(@heading) }
 pub fn Journey.daylight_left(self) -> F64 { F64(@surface.village.daylight) - @seconds }
+
+pub fn Journey.has_started_home(self) -> Bool {
+  // The river is up from then on, and not before.
+  claim result == (@wader.rise > 0)
+
+  @stage is :homeward | :home
+}
 
 // How far up the load the water has come, as a depth that would do the same at the usual heights.
 pub fn Journey.watermark(self) -> Depth {
@@ -266,13 +273,16 @@ fn Journey.walk(edit self, seconds: F64, orders: Orders, edit events: List<Event
   @speed += (wanted - @speed) * min(seconds / seconds_to_get_going, 1.0)
   goal = @end_of_stride(seconds)
 
-  // Her speed only dies away, so she's still pressing on a hole long after the player has let go.
-  // That's no refusal, since nobody is asking.
-  is_asked = orders.pace != 0.0
   across = Vector { x: goal.x, y: @wader.position.y }
-  if @wader.step(across) is :refused(square) and is_asked { events.push(:refused(square)) }
+  report_refusal(@wader.step(across), orders, edit events)
   along = Vector { x: @wader.position.x, y: goal.y }
-  if @wader.step(along) is :refused(square) and is_asked { events.push(:refused(square)) }
+  report_refusal(@wader.step(along), orders, edit events)
+}
+
+// Her speed only dies away, so she's still pressing on a hole long after the player has let go.
+// That's no refusal, since nobody is asking.
+fn report_refusal(step: Step, orders: Orders, edit events: List<Event>) {
+  if step is :refused(square) and orders.pace != 0.0 { events.push(:refused(square)) }
 }
 
 fn share_of_full_pace(orders: Orders) -> F64 {

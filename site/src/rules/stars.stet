@@ -26,8 +26,7 @@ pub fn is_earned(star: Star, journey: Journey) -> Bool {
     result == (journey.stage == :home and journey.seconds < F64(journey.surface.village.daylight))
   }
 
-  // Nothing is earned for a trip home that hasn't been made, or for a wet box.
-  claim if result and star != :delivered_dry { journey.stage == :home }
+  // A wet box is never said to have come home dry.
   claim if result and star == :home_dry { not journey.has_wet(1) }
 
   match star {

@@ -8,9 +8,7 @@ import ./survey { Survey }
 pub data Way { squares: List<Square>, total: Int, deepest: Depth }
 
 // There's an entry for each channel, from the home bank.
-pub type Ways = List<Way?>
-
-pub fn best_ways(survey: Survey) -> Ways {
+pub fn best_ways(survey: Survey) -> List<Way?> {
   claim result.size == survey.surface.channels.size
   claim every channel in 0..result.size { is_best(survey, channel, result[channel]) }
 
