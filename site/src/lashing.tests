@@ -1,3 +1,6 @@
+// The checkbox that lashes the boxes higher, and what the page then shows. The rule itself is
+// tested in rules/lashing.tests.
+//
 // Holding Up takes her over Amtola 106 with every box dry, and into 2.0 m of water on the way home.
 import test_tabs { BrowserTab, becomes_true, css, open_tab, role, wait }
 import ./helpers {

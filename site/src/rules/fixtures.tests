@@ -1,8 +1,10 @@
 // The journeys that tests start from, and the plain ways to move one on. The page's tests use these
 // too. The careful player is in pilot.tests.
+import random
 import ./depth { Level }
 import ./grid { Square }
 import ./journey { Event, Journey, Orders, rigged }
+import ./load { BallotBox }
 import ./riverbed { Bed, River }
 import ./stars { Star }
 import ./vector { Vector }
@@ -52,3 +54,12 @@ pub fn walk_across(edit journey: Journey) -> List<Event> {
 pub fn earned(journey: Journey) -> List<Star> {
   Star.all.filter(star => stars.is_earned(star, journey))
 }
+
+// A second's orders from a careless player, who weaves toward the far bank and sweeps now and then.
+pub fn careless_orders(journey: Journey, edit rng: random.Rng) -> Orders {
+  course = if journey.stage == :outward { 0.0 } else { 3.14 }
+  turn = 0.4 * (course - journey.heading) + 0.6 * (rng.float() - 0.5)
+  Orders { turn, pace: 1.0, is_sweeping: rng.below(6) == 0 }
+}
+
+pub fn conditions(boxes: [BallotBox]) -> Text { boxes.map(box => box.condition.name).join(" ") }

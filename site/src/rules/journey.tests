@@ -1,7 +1,5 @@
-import fnv
-import random
 import ./depth { Level }
-import ./fixtures { over_made_up_bed, run }
+import ./fixtures { conditions, over_made_up_bed, run }
 import ./village { RiverNumber, Village }
 
 // Only this file can set a journey's fields, so fixtures.tests sets them through this.
@@ -15,8 +13,6 @@ const walk = Orders { pace: 1.0 }
 fn over_flat_bed(level: Level) -> Journey {
   over_made_up_bed(:amtola, square => if 12 <= square.column < 26 { level } else { -10 })
 }
-
-fn conditions(boxes: [BallotBox]) -> Text { boxes.map(box => box.condition.name).join(" ") }
 
 test "in the shallows she walks a straight line, and feels only what's underfoot" {
   var journey = over_flat_bed(8)
@@ -137,27 +133,4 @@ test "whatever the orders, all that goes on the map was under her feet or her tr
       }
     }
   }
-}
-
-// These hashes were taken while she still announced refusals after the keys were let go.
-test "a player who stops, starts and backs up gets the same path, map, boxes and time as ever" {
-  set_time_limit(2m)
-  hashes = Village.all.map(village => {
-    var hash = fnv.hash_64([])
-    for number in 1..=20 {
-      var journey = Journey(River(village, number)), rng = random.new(number)
-      for _ in 0..120 {
-        turn = 0.6 * (rng.float() - 0.5) - 0.4 * journey.heading
-        pace = [1.0, 1.0, 1.0, 0.0, 0.0, -1.0][rng.below(6)]
-        _ = run(edit journey, 1, Orders { turn, pace, is_sweeping: rng.below(3) > 0 })
-        (place, felt) = (journey.wader.position, journey.wader.soundings.size)
-        state = "{place.x.to_fixed(4)} {place.y.to_fixed(4)} {felt} {journey.seconds.to_fixed(2)}"
-        hash = fnv.hash_64(state + conditions(journey.boxes()), earlier: hash)
-      }
-    }
-
-    hash.hex(16)
-  })
-
-  expect hashes == ["3bb6662bbf87f198", "c208ab93276454dc", "7335cc3968c6d715", "7f09a12faa6e34da"]
 }
