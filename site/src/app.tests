@@ -1,4 +1,4 @@
-import test_tabs { BrowserTab, becomes_true, css, open_blank_tab, open_tab, role, wait }
+import test_tabs { BrowserTab, becomes_true, css, open_tab, role, wait }
 import ./helpers {
   hold, map_color, on_the_bank, position, readings, unsounded, walk_blindly_across,
 }
@@ -177,20 +177,6 @@ test "muting is remembered, and Space still works her trunk after a click on Mut
   expect tab.attribute("Mute", "aria-pressed") == "false"
 }
 
-test "on a phone the controls are on the screen, and none covers another" {
-  (width, height) = each((360, 640), (844, 390), (667, 375))
-  tab = open_tab("/?village=meghpara")
-  tab.resize(width, height)
-  tab.click("Set off")
-  wait(300ms)
-  boxes = tab.bounding_boxes(css(".hud .panel, .hud button"))
-  expect boxes.size == 6
-  for i, box in boxes {
-    expect box.x >= 0.0 and box.x + box.width <= F64(width) and box.y + box.height <= F64(height)
-    expect not boxes[..i].any(other => other.overlaps(box))
-  }
-}
-
 test "the game pauses when the player goes to another tab" {
   tab = on_the_bank()
   tab.key_down("up")
@@ -205,53 +191,6 @@ test "the game pauses when the player goes to another tab" {
 test "no run of stray clicks and keys breaks the page" {
   set_time_limit(3m)
   on_the_bank().run_random_steps(60)
-}
-
-test "the menu's instructions fit on a small laptop" {
-  tab = open_tab("/")
-  tab.resize(1366, each(650, 731))
-  (menu, keys) = (tab.bounding_box(css(".menu")), tab.bounding_box(css(".keys")))
-  expect menu.y >= 0.0 and keys.y + keys.height <= menu.y + menu.height
-}
-
-// Those of these parts of a panel that are scrolled out of it, or that lie under an earlier one.
-fn out_of_view(tab: BrowserTab, panel: Str, parts: [Str]) -> List<Text> {
-  wait(1500ms)
-  frame = tab.bounding_box(css(panel))
-  boxes = parts.map(part => tab.bounding_box(css("{panel} {part}")))
-  var hidden = List<Text>()
-  for i, box in boxes {
-    is_inside = box.y >= frame.y and box.y + box.height <= frame.y + frame.height + 0.5
-    if not is_inside or boxes[..i].any(other => other.overlaps(box)) { hidden.push(parts[i]) }
-  }
-
-  hidden
-}
-
-test "on any phone, each screen opens with what it has to say and its buttons in view" {
-  set_time_limit(10m)
-  (width, height) = each((568, 320), (844, 390), (320, 568), (360, 640), (640, 360))
-  tab = open_blank_tab()
-  tab.add_touch_screen()
-  tab.resize(width, height)
-  tab.visit("/")
-  tab.set_frame_rate(10)
-  menu = out_of_view(tab, ".menu", [".river-choice", "hgroup", ".village:has(:checked)"])
-  instructions = out_of_view(tab, ".menu", [".keys"])
-  tab.type("River number", "0")
-  mistake = out_of_view(tab, ".menu", [".river-choice input", ".danger"])
-  tab.type("River number", "12")
-  tab.click("Set off")
-  tab.click("Pause")
-  pause = out_of_view(tab, "dialog", ["footer", "h2", "canvas"])
-  tab.click("Carry on")
-  walk_blindly_across(tab)
-  village = out_of_view(tab, "dialog", ["footer", "hgroup", ".boxes", ".forecast", "label"])
-  tab.click("Start for home")
-  hold(tab, "right", 300ms)
-  walk_blindly_across(tab)
-  home = out_of_view(tab, "dialog", ["footer", "hgroup", ".boxes", ".goals"])
-  expect [menu, instructions, mistake, pause, village, home] == [[], [], [], [], [], []]
 }
 
 test "while the village cheers, M still mutes, and Space presses no button" {

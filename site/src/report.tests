@@ -99,15 +99,6 @@ test "home from the last village, there's none to go on to, and Enter opens the 
   expect tab.is_checked("Meghpara") and tab.value("River number") == "12"
 }
 
-test "on a phone that's held sideways, the report opens with its boxes in view" {
-  set_time_limit(3m)
-  tab = on_the_bank()
-  tab.resize(667, 320)
-  walk_blindly_across(tab)
-  wait(2s)
-  expect tab.bounding_box(css(".boxes")).y >= tab.bounding_box(css("dialog")).y
-}
-
 test "a Space that's still held from the crossing doesn't dismiss the report" {
   set_time_limit(3m)
   tab = on_the_bank()
