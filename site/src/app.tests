@@ -246,17 +246,28 @@ test "holding Enter or Escape does no more than pressing it, on any control" {
 
 test "no key that's held as she arrives dismisses either report" {
   set_time_limit(10m)
-  key = each("space", "enter", "escape")
+  (key, is_held_all_the_way, width, height) = each(
+    ("space", true, 900, 600),
+    ("space", false, 480, 480),
+    ("enter", false, 480, 480),
+    ("escape", false, 480, 480),
+  )
   tab = on_the_bank()
-  tab.resize(480, 480)
-  for landing in [45, 11] {
+  tab.resize(width, height)
+  for (landing, title) in [(45, "Arrived at Amtola"), (11, "Home from Amtola")] {
+    if is_held_all_the_way {
+      tab.key_down(key)
+      tab.click("Lift her trunk")
+    }
+
     tab.key_down("up")
     expect becomes_true(60s, () => position(tab)[0] == landing)
     wait(500ms)
     tab.key_up("up")
-    tab.key_down(key)
+    if not is_held_all_the_way { tab.key_down(key) }
     wait(2s)
     expect tab.count(css(".boxes")) == 1 and does_no_more(tab, key)
+    expect tab.has_text(css("dialog h2"), title)
 
     // A fresh press still moves on.
     tab.press("enter")

@@ -99,17 +99,6 @@ test "home from the last village, there's none to go on to, and Enter opens the 
   expect tab.is_checked("Meghpara") and tab.value("River number") == "12"
 }
 
-test "a Space that's still held from the crossing doesn't dismiss the report" {
-  set_time_limit(3m)
-  tab = on_the_bank()
-  tab.key_down("space")
-  tab.click("Lift her trunk")
-  walk_blindly_across(tab)
-  tab.key_repeat("space")
-  tab.key_up("space")
-  expect tab.is_visible("Arrived at Amtola")
-}
-
 // This river happens to be shallow enough to walk straight across.
 test "a star goes to the village where it was won" {
   set_time_limit(5m)
