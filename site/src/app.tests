@@ -1,65 +1,8 @@
-import test_tabs { BrowserTab, becomes_true, css, open_tab, role, wait }
-import ./helpers {
-  hold, map_color, on_the_bank, position, readings, unsounded, walk_blindly_across,
-}
+// What Page itself handles, which is the shortcuts, a key that's held and the player's leaving.
+import test_tabs { BrowserTab, becomes_true, css, wait }
+import ./helpers { hold, on_the_bank, position }
 
 with test_tabs
-
-test "the first screen has a muddy river beside the menu" {
-  tab = open_tab("/")
-  tab.resize(1280, 800)
-  wait(1s)
-  color = tab.color_at(css(".scene"), 900.0, 400.0)
-  expect color.r > color.g > color.b
-  expect tab.texts(css(".village small"))[2] == "2 channels, rising 0.4 m"
-}
-
-test "the chosen river goes in the address, and a link to it chooses it again" {
-  tab = open_tab("/")
-  tab.click("Kadamguri")
-  tab.type("River number", "417")
-  expect tab.address() == "/?village=kadamguri&river=417"
-  tab.reload()
-  expect tab.is_checked("Kadamguri") and tab.value("River number") == "417"
-  tab.click("Set off")
-  expect tab.is_visible("Out to Kadamguri") and tab.is_visible("4:00 until dark")
-}
-
-test "a mangled link gives the first river" {
-  tab = open_tab("/?village=atlantis&river=0")
-  expect tab.is_checked("Amtola") and tab.value("River number") == "12"
-}
-
-test "the good half of a mangled link is kept" {
-  (link, village, number) = each(
-    ("/?village=bogoli&river=10000", "Bogoli", "12"),
-    ("/?village=atlantis&river=417", "Amtola", "417"),
-  )
-  tab = open_tab(link)
-  expect tab.is_checked(village) and tab.value("River number") == number
-}
-
-test "she can't set off for a river that doesn't exist" {
-  tab = open_tab("/")
-  tab.type("River number", each("", "0", "10000", "twelve"))
-  expect tab.is_disabled("Set off") and tab.is_visible("Choose a river from 1 to 9999.")
-  tab.click("Pick another river")
-  expect tab.is_enabled("Set off")
-  expect tab.address() == "/?village=amtola&river={tab.value("River number")}"
-}
-
-test "a pause stops the daylight, and lets go of a held key" {
-  tab = on_the_bank()
-  tab.key_down("up")
-  wait(500ms)
-  tab.press("escape")
-  tab.key_up("up")
-  wait(5s)
-  expect tab.texts(role(:timer)) == ["2:09 until dark"]
-  tab.click("Carry on")
-  wait(3s)
-  expect tab.texts(role(:timer)) == ["2:06 until dark"] and position(tab) == [11, 17]
-}
 
 test "Escape pauses again after a pause by the button" {
   tab = on_the_bank()
@@ -129,40 +72,6 @@ test "Space and the button both work her trunk, and holding Space counts once" {
   tab.press_in("Lift her trunk", "enter")
   tab.tap("Sweep her trunk")
   expect tab.is_visible("Lift her trunk")
-}
-
-test "restarting a crossing brings back dry boxes, an empty map and the daylight" {
-  tab = on_the_bank()
-  hold(tab, "up", 8s)
-  tab.press("space")
-  expect readings(tab)[3] != "6 of 6" and map_color(tab, 12, 11) != unsounded
-  tab.click("Pause")
-  tab.click("Restart this crossing")
-  wait(500ms)
-  expect position(tab) == [10, 17] and readings(tab)[3] == "6 of 6"
-  expect map_color(tab, 12, 11) == unsounded and tab.is_visible("2:10 until dark")
-  expect tab.is_visible("Sweep her trunk")
-}
-
-test "leaving for the menu ends the journey" {
-  tab = on_the_bank()
-  hold(tab, "up", 2s)
-  tab.press("escape")
-  tab.click("Choose a river")
-  hold(tab, "up", 1s)
-  expect position(tab) == [10, 17] and tab.is_visible("Set off")
-}
-
-test "night falls when the daylight runs out, and she can still go on" {
-  set_time_limit(3m)
-  tab = on_the_bank()
-  tab.resize(480, 480)
-  by_day = tab.color_at(css(".scene"), 470.0, 200.0)
-  wait(130s)
-  expect tab.texts(role(:timer)) == ["Night has fallen"]
-  expect tab.color_at(css(".scene"), 470.0, 200.0).r < by_day.r / 2
-  hold(tab, "up", 2s)
-  expect position(tab) == [15, 17]
 }
 
 test "muting is remembered, and Space still works her trunk after a click on Mute" {

@@ -1,5 +1,7 @@
-import test_tabs { BrowserTab, role, wait }
-import ./helpers { hold, on_the_bank, position, readings, walk_blindly_across }
+import test_tabs { BrowserTab, css, role, wait }
+import ./helpers {
+  hold, map_color, on_the_bank, position, readings, unsounded, walk_blindly_across,
+}
 import ./rules/depth { in_meters }
 import ./rules/fixtures { advance_a_tenth }
 import ./rules/journey { Orders }
@@ -59,4 +61,51 @@ test "a frame that stalls for a second counts as a tenth of one" {
   hold(tab, "up", 20s)
   wait(14s)
   expect position(tab) == [15, 17] and tab.texts(role(:timer)) == ["2:06 until dark"]
+}
+
+test "a pause stops the daylight, and lets go of a held key" {
+  tab = on_the_bank()
+  tab.key_down("up")
+  wait(500ms)
+  tab.press("escape")
+  tab.key_up("up")
+  wait(5s)
+  expect tab.texts(role(:timer)) == ["2:09 until dark"]
+  tab.click("Carry on")
+  wait(3s)
+  expect tab.texts(role(:timer)) == ["2:06 until dark"] and position(tab) == [11, 17]
+}
+
+test "restarting a crossing brings back dry boxes, an empty map and the daylight" {
+  tab = on_the_bank()
+  hold(tab, "up", 8s)
+  tab.press("space")
+  expect readings(tab)[3] != "6 of 6" and map_color(tab, 12, 11) != unsounded
+  tab.click("Pause")
+  tab.click("Restart this crossing")
+  wait(500ms)
+  expect position(tab) == [10, 17] and readings(tab)[3] == "6 of 6"
+  expect map_color(tab, 12, 11) == unsounded and tab.is_visible("2:10 until dark")
+  expect tab.is_visible("Sweep her trunk")
+}
+
+test "leaving for the menu ends the journey" {
+  tab = on_the_bank()
+  hold(tab, "up", 2s)
+  tab.press("escape")
+  tab.click("Choose a river")
+  hold(tab, "up", 1s)
+  expect position(tab) == [10, 17] and tab.is_visible("Set off")
+}
+
+test "night falls when the daylight runs out, and she can still go on" {
+  set_time_limit(3m)
+  tab = on_the_bank()
+  tab.resize(480, 480)
+  by_day = tab.color_at(css(".scene"), 470.0, 200.0)
+  wait(130s)
+  expect tab.texts(role(:timer)) == ["Night has fallen"]
+  expect tab.color_at(css(".scene"), 470.0, 200.0).r < by_day.r / 2
+  hold(tab, "up", 2s)
+  expect position(tab) == [15, 17]
 }
