@@ -1,4 +1,4 @@
-import test_tabs { BrowserTab, css, role, wait }
+import test_tabs { BrowserTab, css, open_tab, role, wait }
 import ./helpers {
   hold, map_color, on_the_bank, position, readings, unsounded, walk_blindly_across,
 }
@@ -23,6 +23,20 @@ fn depths_in(river: River) -> List<Text> {
     for _ in 0..5 { advance_a_tenth(edit shadow, Orders { pace: 1.0 }) }
     "{in_meters(shadow.wader.depth())} m"
   })
+}
+
+test "the first journey in README.md plays as it says, by the keys alone" {
+  set_time_limit(5m)
+  tab = open_tab("/?village=amtola&river=106")
+  tab.resize(480, 480)
+  tab.set_frame_rate(10)
+  for verdict in ["Every box is dry.", "Box 1 is wet."] {
+    tab.press("enter")
+    walk_blindly_across(tab)
+    expect tab.is_visible(verdict)
+  }
+
+  expect tab.count(css(".goals .earned")) == 2
 }
 
 test "a link puts her in the river that it names" {
